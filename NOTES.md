@@ -1,0 +1,27 @@
+# Notes
+
+## Open questions about the spec
+- **Is a byte that isn't ASCII allowed in a comment?** The file "is ASCII text", but comment lines
+  "are ignored". A comment may hold any bytes. Anywhere else, such a byte makes its line malformed.
+- **Is a CR at the very end of the file a line end?** No: only LF and CRLF are, so that CR is part
+  of the line's last field.
+- **What if standard output can't be written?** The spec gives no exit for it. The run ends at that
+  write, standard error holds `cannot write`, and the exit is 6.
+
+## Rules that must always hold
+1. No event is lost while it waits for the clock, and none is shown before the clock reaches it (P1).
+2. A substitution swaps exactly one player on the floor for one who isn't, or changes nothing (P2).
+3. The box score adds up: a team's score is the sum of its shots and of its players' points, and
+   the plus-minus values cancel out (P3).
+4. If I keep each shot's last log line, I have the true game, and I'm never sent a revision that
+   changes nothing (P4, R9).
+5. A full buffer pauses its feed and drops nothing, so the speed of the feeds never changes the
+   summary (P5).
+6. A silent feed never holds up another, and when the run ends I get my summary at once (P6).
+
+## Other rules that a user would notice
+- An argument that starts with `-`, even `--help`, is the path of a file.
+- Steps that are never used, and the MS of a `silence`, are checked like any others.
+- The run starts, and `stop` counts from, when the whole file has been checked.
+- A message counts as handled once its log lines are written. So a slow reader of standard output
+  pauses the feeds between calls, but never makes a call time out.
