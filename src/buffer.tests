@@ -1,0 +1,31 @@
+fn event(id: Text, time: GameTime) -> Event<Bool> {
+  Event { place: Place { time, id }, play: true }
+}
+
+fn ids(events: [Event<Bool>]) -> Text { events.map(each => each.place.id).join(" ") }
+
+test "an event at the watermark is released, and a later one is kept" {
+  (released, kept) = release([event("c", 11), event("a", 10), event("b", 0)], 10)
+  expect ids(released) == "a b" and ids(kept) == "c"
+}
+
+test "nothing is due before the first tick, and everything is after the clock's end" {
+  waiting: List<Event<Bool>> = [event("a", 0), event("b", game.max_time)]
+  expect ids(release(waiting, before_game).1) == "a b"
+  expect ids(release(waiting, after_game).0) == "a b"
+}
+
+test "events wait by time and then ID, and leave room when they go" {
+  var buffer = Buffer.new<Bool>(3)
+  for each in [event("s2", 5), event("s10", 5), event("t", 4)] { buffer.hold(each) }
+  expect ids(buffer.events) == "t s10 s2" and not buffer.has_room()
+
+  buffer.discard("unknown")
+  expect not buffer.has_room()
+  buffer.discard("s10")
+  expect ids(buffer.events) == "t s2" and buffer.has_room()
+
+  expect ids(buffer.take_due(4)) == "t"
+  buffer.discard("t")
+  expect ids(buffer.events) == "s2"
+}
