@@ -1,4 +1,5 @@
 // Who is on the floor, and the rule for substitutions (R8).
+import ./game { Substitution, Team }
 
 pub type Verdict = allowed | refused
 
@@ -32,4 +33,32 @@ test substitute {
   ["a", "b"], "a", "b" => (:refused, ["a", "b"])
   ["a", "b"], "a", "a" => (:refused, ["a", "b"])
   ["a", "b"], "A", "c" => (:refused, ["a", "b"])
+}
+
+// Both teams' players on the floor. The names are sorted, so that the same players compare equal
+// however they came on.
+pub type Lineups { pub readonly home: List<Text>, pub readonly away: List<Text> }
+
+pub fn Lineups.new(home: [Text], away: [Text]) -> Lineups {
+  Lineups { home: home.sorted(), away: away.sorted() }
+}
+
+pub fn Lineups.has(self, team: Team, player: Text) -> Bool {
+  match team {
+    :home => @home.has(player)
+    :away => @away.has(player)
+  }
+}
+
+pub fn Lineups.after(self, sub: Substitution) -> Lineups {
+  match sub.team {
+    :home => Lineups(substitute(@home, sub.leaving, sub.entering).1, @away)
+    :away => Lineups(@home, substitute(@away, sub.leaving, sub.entering).1)
+  }
+}
+
+test "lineups are equal if they have the same players" {
+  swapped =
+    Lineups(["a", "b"], ["a", "y"]).after(Substitution { team: :home, leaving: "a", entering: "c" })
+  expect swapped == Lineups(["b", "c"], ["y", "a"])
 }

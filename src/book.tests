@@ -1,0 +1,54 @@
+import ./tally { Figures }
+
+fn Book.shoot(edit self, id: Text, time: GameTime) {
+  play = Shot { team: :home, player: "a", points: 2 }
+  @shots.put(Event { place: Place { time, id }, play })
+}
+
+fn Book.swap(edit self, id: Text, time: GameTime, leaving: Text, entering: Text) {
+  play = Substitution { team: :home, leaving, entering }
+  @subs.put(Event { place: Place { time, id }, play })
+}
+
+// Each changed row's ID, score and home lineup.
+fn Book.changes(edit self) -> List<Text> {
+  @settle().map(((place, row)) => "{place.id} {row.score} {row.lineups.home.join(",")}")
+}
+
+fn two_shots() -> Book {
+  var book = Book(Lineups(["a"], ["x"]))
+  book.shoot("s2", 20)
+  book.shoot("s1", 10)
+  expect book.changes() == ["s1 2-0 a", "s2 4-0 a"]
+  book
+}
+
+test "a substitution follows the shots of its second" {
+  var book = two_shots()
+  book.swap("u1", 10, "a", "c")
+  expect book.changes() == ["s2 4-0 c"]
+  expect book.box_score().home["a"] == Figures { points: 4, plus_minus: 2 }
+
+  book.swap("u1", 9, "a", "c")
+  expect book.changes() == ["s1 2-0 c"]
+}
+
+test "a refused substitution is judged afresh when an earlier one comes or goes" {
+  var book = two_shots()
+  book.swap("u2", 15, "c", "d")
+  expect book.changes() == [] and book.box_score().skipped == ["u2"]
+
+  book.swap("u1", 12, "a", "c")
+  expect book.changes() == ["s2 4-0 d"] and book.box_score().skipped == []
+
+  expect book.subs.remove("u1")
+  expect book.changes() == ["s2 4-0 a"] and book.box_score().skipped == ["u2"]
+}
+
+test "a substitution in the last second changes no row" {
+  var book = two_shots()
+  book.shoot("s3", game.max_time)
+  book.swap("u1", game.max_time, "a", "c")
+  expect book.changes() == ["s3 6-0 a"]
+  expect book.box_score().home["c"] == Figures {}
+}
