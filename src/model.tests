@@ -1,0 +1,183 @@
+// A slow, plain model of R3 to R12, written from the spec's words. It walks the whole book after
+// every message, and shares no code with the program.
+import random
+
+// These types have few values, so that generated steps often meet.
+pub type Id = s1 | s10 | s2 | t
+pub type Name = a | b | c | d
+pub type Second = Int where 0 <= it <= 5
+pub type Worth = Int where 0 <= it <= 3
+
+pub data ShotPut { id: Id, time: Second, is_home: Bool, player: Name, points: Worth }
+pub data SubPut { id: Id, time: Second, is_home: Bool, leaving: Name, entering: Name }
+
+pub type Step = tick(Second) | shot(ShotPut) | sub(SubPut) | void_shot(Id) | void_sub(Id)
+
+// The clock creeps up through these steps, so that some events wait and others are late.
+pub fn random_steps(seed: u64, count: Size) -> List<Step> {
+  var rng = random.new(seed), steps = List<Step>()
+  for index in 0..count {
+    id = Id.all[rng.below(4)]
+    time = rng.below(6)
+    is_home = rng.below(3) > 0
+    player = Name.all[rng.below(4)]
+    steps.push(match rng.below(10) {
+      0 | 1 => :tick(min(time, index / 6))
+      2..=4 => :shot(ShotPut { id, time, is_home, player, points: rng.below(4) })
+      5..=7 => :sub(SubPut { id, time, is_home, leaving: player, entering: Name.all[rng.below(4)] })
+      8 => :void_shot(id)
+      else => :void_sub(id)
+    })
+  }
+
+  steps
+}
+
+// Both teams start with these players.
+pub const starters: List<Text> = ["c", "a"]
+
+type Item = shot(ShotPut) | sub(SubPut)
+
+fn Item.key(self) -> (Text, Text) {
+  match self {
+    :shot(shot) => ("shot", shot.id.name)
+    :sub(sub) => ("sub", sub.id.name)
+  }
+}
+
+fn Item.time(self) -> Int {
+  match self {
+    :shot(shot) => shot.time
+    :sub(sub) => sub.time
+  }
+}
+
+pub fn letter(is_home: Bool) -> Text {
+  if is_home { "H" } else { "A" }
+}
+
+pub type Model {
+  watermark: Int = -1,
+  waiting: List<Item> = [],
+  book: List<Item> = [],
+  printed: List<(Text, Text)> = [],  // Each log line's ID, and its row or "VOID".
+}
+
+pub fn Model.new() -> Model { Model {} }
+
+pub fn Model.waiting_count(self, feed: Str) -> Int { @waiting.count(item => item.key().0 == feed) }
+
+// Returns the log lines.
+pub fn Model.handle(edit self, step: Step) -> Text {
+  match step {
+    :tick(time) => @watermark = max(@watermark, time)
+    :shot(shot) => @put(:shot(shot))
+    :sub(sub) => @put(:sub(sub))
+    :void_shot(id) => @void(("shot", id.name))
+    :void_sub(id) => @void(("sub", id.name))
+  }
+
+  @update()
+}
+
+pub fn Model.end_clock(edit self) -> Text {
+  @watermark = Int.max_value()
+  @update()
+}
+
+fn Model.put(edit self, item: Item) {
+  @waiting.retain(other => other.key() != item.key())
+  @waiting.push(item)
+}
+
+fn Model.void(edit self, key: (Text, Text)) {
+  @waiting.retain(item => item.key() != key)
+  @book.retain(item => item.key() != key)
+}
+
+fn Model.update(edit self) -> Text {
+  for item in @waiting.filter(each => each.time() <= @watermark) {
+    @void(item.key())
+    @book.push(item)
+  }
+
+  rows = @walk().rows
+  var lines = ""
+  for id in Id.all {
+    is_in_book = rows.any(row => row.0 == id.name)
+    if not is_in_book and @last_line(id.name) is some(last) and last != "VOID" {
+      lines += "VOID {id.name} {@print(id.name, "VOID")}\n"
+    }
+  }
+
+  for (id, row) in rows {
+    last = @last_line(id)
+    word = if last is none { "SHOT" } else { "REVISE" }
+    if last != row { lines += "{word} {id} {@print(id, row)} {row}\n" }
+  }
+
+  lines
+}
+
+fn Model.last_line(self, id: Text) -> Text? { (try @printed.last_where(line => line.0 == id)).1 }
+
+// Returns the line's version.
+fn Model.print(edit self, id: Text, row: Text) -> Int {
+  @printed.push((id, row))
+  @printed.count(line => line.0 == id)
+}
+
+pub data Player { is_on_floor: Bool = false, points: Int = 0, plus_minus: Int = 0 }
+
+pub data Walk {
+  rows: List<(Text, Text)> = [],  // Each shot's ID and row.
+  skipped: List<Text> = [],
+  players: Map<(Text, Text), Player> = Map(),  // By team and name.
+  home: Int = 0,
+  away: Int = 0,
+}
+
+fn Walk.lineup(self, team: Text) -> List<Text> {
+  @players.keys().filter(key => key.0 == team and @players[key].is_on_floor).map(key => key.1)
+}
+
+pub fn Model.walk(self) -> Walk {
+  var walk = Walk {}
+  for name in starters {
+    walk.players[("H", name)] = Player { is_on_floor: true }
+    walk.players[("A", name)] = Player { is_on_floor: true }
+  }
+
+  for item in @book.sorted_by(each => (each.time(), each is :sub(_), each.key().1)) {
+    match item {
+      :shot(shot) => walk.shoot(shot)
+      :sub(sub) => walk.swap(sub)
+    }
+  }
+
+  walk
+}
+
+fn Walk.shoot(edit self, shot: ShotPut) {
+  team = letter(shot.is_home)
+  if shot.is_home { @home += shot.points } else { @away += shot.points }
+  @players.get_or_insert((team, shot.player.name), Player {}).points += shot.points
+  for name in @lineup(team) { @players[(team, name)].plus_minus += shot.points }
+  other = letter(not shot.is_home)
+  for name in @lineup(other) { @players[(other, name)].plus_minus -= shot.points }
+
+  var row = "{shot.time} {team} {shot.player.name} {shot.points} {@home}-{@away}"
+  row += " {@lineup("H").sorted().join(",")} {@lineup("A").sorted().join(",")}"
+  if not @lineup(team).has(shot.player.name) { row += " off" }
+  @rows.push((shot.id.name, row))
+}
+
+fn Walk.swap(edit self, sub: SubPut) {
+  team = letter(sub.is_home)
+  if @lineup(team).has(sub.leaving.name) and not @lineup(team).has(sub.entering.name) {
+    @players[(team, sub.leaving.name)].is_on_floor = false
+    @players.get_or_insert((team, sub.entering.name), Player {}).is_on_floor = true
+  } else {
+    @skipped.push(sub.id.name)
+  }
+}
