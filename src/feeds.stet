@@ -6,3 +6,19 @@ pub type Feed = clock | shot | sub
 
 pub type Change<Play> = put(Event<Play>) | void(Text)
 pub type Message = tick(GameTime) | shot(Change<Shot>) | sub(Change<Substitution>) | end
+
+pub table Feed.can_send(self, message: Message) -> Bool {
+  _      | :end     => true
+  :clock | :tick(_) => true
+  :shot  | :shot(_) => true
+  :sub   | :sub(_)  => true
+  _      | _        => false
+}
+
+// All that the program knows of the world. Both calls wait until they're answered or canceled.
+pub port Outside {
+  read(feed: Feed) within forever -> message(Message) | failed
+    guarded claim if result is :message(message) { feed.can_send(message) }
+
+  wait_for_stop() within forever -> stop
+}
