@@ -1,0 +1,167 @@
+// Reads and checks a scenario file.
+import ./buffer { Capacity }
+import ./feeds { Feed, Message }
+import ./game { Event, GameTime, Place, Points, Shot, Substitution, Team }
+import ./health { Policy, Retries }
+import ./lineup { Lineups }
+import ./playback { Outcome, Script, Step }
+
+const default_capacity = 64
+const max_ms = 86_400_000
+const max_lineup_size = 5
+const max_name_size = 32
+const separators = ascii_set(" \t")
+const name_bytes = ascii_set_where(c => c is 'a'..='z' | 'A'..='Z' | '0'..='9' | '_' | '-')
+
+pub data Scenario { starters: Lineups, capacity: Capacity, policy: Policy, script: Script }
+
+pub type Malformed = line(Int) | starters
+
+pub Malformed is Shown {
+  fn text(self) -> LogLine {
+    match self {
+      :line(number) => "malformed line {number}"
+      :starters => "malformed starters"
+    }
+  }
+}
+
+type BadLine {}
+
+// What the lines so far have said. A setting is none until its line is read.
+type Draft {
+  home: List<Text>? = none,
+  away: List<Text>? = none,
+  capacity: Capacity? = none,
+  timeout: Duration? = none,
+  retries: Retries? = none,
+  backoff: Duration? = none,
+  stop: Duration? = none,
+  script: Script = Script(),
+}
+
+pub fn parse(file: [u8]) -> Scenario {
+  // Only a comment can have bytes that aren't ASCII, so it doesn't matter what replaces them.
+  text = file.utf8_lossy().replace("\r\n", "\n")
+  var draft = Draft {}, line_number = 0
+  for line in text.split('\n') {
+    line_number += 1
+    fields = line.split_in(separators).filter(field => not field.is_empty())
+    if fields.is_empty() or fields[0].starts_with("#") { continue }
+    draft.add_line(fields) catch BadLine(_) { fail Malformed.line(line_number) }
+  }
+
+  draft.finish()
+}
+
+fn Draft.add_line(edit self, fields: [Str]) {
+  match fields {
+    ["starters", team, ..] => match parse_team(team) {
+      :home => set_once(edit @home, parse_lineup(fields[2..]))
+      :away => set_once(edit @away, parse_lineup(fields[2..]))
+    }
+    ["buffer", size] =>
+      set_once(edit @capacity, Capacity.of(parse_number(size)) else fail BadLine {})
+    ["retries", count] =>
+      set_once(edit @retries, Retries.of(parse_number(count)) else fail BadLine {})
+    ["timeout", ms] => set_once(edit @timeout, parse_ms(ms, at_least: 1))
+    ["backoff", ms] => set_once(edit @backoff, parse_ms(ms))
+    ["stop", ms] => set_once(edit @stop, parse_ms(ms))
+    [name, ms, ..] => {
+      feed = Feed.from_name(name) else fail BadLine {}
+      @script.add_step(feed, Step {
+        delay: parse_ms(ms),
+        outcome: parse_outcome(feed, fields[2..]),
+      })
+    }
+    else => fail BadLine {}
+  }
+}
+
+fn set_once<T>(edit setting: T?, take value: T) {
+  if setting is not none { fail BadLine {} }
+  setting = value
+}
+
+fn Draft.finish(take self) -> Scenario {
+  (some(home), some(away)) = (@home, @away) else fail Malformed.starters
+  if home.size != away.size { fail Malformed.starters }
+  if @stop is some(delay) { @script.stop_after(delay) }
+
+  defaults = Policy {}
+  Scenario {
+    starters: Lineups(home, away),
+    capacity: @capacity else default_capacity,
+    policy: Policy {
+      timeout: @timeout else defaults.timeout,
+      retries: @retries else defaults.retries,
+      backoff: @backoff else defaults.backoff,
+    },
+    script: take @script,
+  }
+}
+
+fn parse_outcome(feed: Feed, fields: [Str]) -> Outcome {
+  match fields {
+    ["fail"] => :failure
+    ["silence"] => :silence
+    ["end"] => :message(:end)
+    else => :message(parse_message(feed, fields))
+  }
+}
+
+fn parse_message(feed: Feed, fields: [Str]) -> Message {
+  match (feed, fields) {
+    (:clock, ["tick", time]) => :tick(parse_time(time))
+    (:shot, ["put", id, time, team, player, points]) => {
+      play = Shot {
+        team: parse_team(team),
+        player: parse_name(player),
+        points: Points.of(parse_number(points)) else fail BadLine {},
+      }
+
+      :shot(:put(Event { place: parse_place(id, time), play }))
+    }
+    (:sub, ["put", id, time, team, leaving, entering]) => {
+      play = Substitution {
+        team: parse_team(team),
+        leaving: parse_name(leaving),
+        entering: parse_name(entering),
+      }
+
+      :sub(:put(Event { place: parse_place(id, time), play }))
+    }
+    (:shot, ["void", id]) => :shot(:void(parse_name(id)))
+    (:sub, ["void", id]) => :sub(:void(parse_name(id)))
+    else => fail BadLine {}
+  }
+}
+
+fn parse_lineup(fields: [Str]) -> List<Text> {
+  if not 1 <= fields.size <= max_lineup_size { fail BadLine {} }
+  names = fields.map(field => parse_name(field))
+  if Set.of(names).size < names.size { fail BadLine {} }
+  names
+}
+
+fn parse_place(id: Str, time: Str) -> Place { Place { time: parse_time(time), id: parse_name(id) } }
+
+// An ID or a player's name.
+fn parse_name(field: Str) -> Text {
+  if field.size > max_name_size or not field.bytes.all(c => name_bytes.has(c)) { fail BadLine {} }
+  copy field
+}
+
+fn parse_team(field: Str) -> Team {
+  Team.all.first_where(team => team.letter == field) else fail BadLine {}
+}
+
+fn parse_time(field: Str) -> GameTime { GameTime.of(parse_number(field)) else fail BadLine {} }
+
+fn parse_ms(field: Str, at_least: Int = 0) -> Duration {
+  ms = parse_number(field)
+  if not at_least <= ms <= max_ms { fail BadLine {} }
+  Duration.from_ms(ms)
+}
+
+fn parse_number(field: Str) -> Int { field.parse_digits(10) else fail BadLine {} }
