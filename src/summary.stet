@@ -1,0 +1,39 @@
+// The lines that follow the log, however the run ends.
+import ./feeds { Feed }
+import ./game { Team }
+import ./health { State }
+import ./run { Run }
+import ./tally { Players }
+
+pub fn text(run: Run) -> Text {
+  var lines = ""
+  for shot in run.joiner.waiting_shots.events { lines.add("HELD shot {shot.place.id}\n") }
+  for sub in run.joiner.waiting_subs.events { lines.add("HELD sub {sub.place.id}\n") }
+
+  box = run.joiner.book.box_score()
+  for id in box.skipped { lines.add("SKIPPED {id}\n") }
+  add_players(edit lines, :home, box.home)
+  add_players(edit lines, :away, box.away)
+  lines.add("FINAL {box.score}\n")
+
+  for feed in Feed.all {
+    health = run.health(feed)
+    lines.add("FEED {feed.name} {final_state(health.state)} {health.failures}\n")
+  }
+
+  lines
+}
+
+fn add_players(edit lines: Text, team: Team, players: Players) {
+  for name in players.keys().sorted() {
+    figures = players[name]
+    sign = if figures.plus_minus > 0 { "+" } else { "" }
+    lines.add("PLAYER {team.letter} {name} {figures.points} {sign}{figures.plus_minus}\n")
+  }
+}
+
+table final_state(state: State) -> Str {
+  :live  => "stopped"
+  :ended => "ended"
+  :down  => "down"
+}
