@@ -181,3 +181,32 @@ fn Walk.swap(edit self, sub: SubPut) {
     @skipped.push(sub.id.name)
   }
 }
+
+// The summary of a run in which all three feeds end.
+pub fn Model.summary(self, failures: [Int]) -> Text {
+  walk = @walk()
+  var lines = walk.skipped.map(id => "SKIPPED {id}\n").join("")
+  for team in ["H", "A"] {
+    for name in Name.all {
+      player = walk.players.get((team, name.name)) else continue
+      balance = if player.plus_minus > 0 { "+{player.plus_minus}" } else { "{player.plus_minus}" }
+      lines += "PLAYER {team} {name.name} {player.points} {balance}\n"
+    }
+  }
+
+  lines += "FINAL {walk.home}-{walk.away}\n"
+  for index, feed in ["clock", "shot", "sub"] { lines += "FEED {feed} ended {failures[index]}\n" }
+  lines
+}
+
+// The step as a scenario file has it: its feed, and its outcome.
+pub fn Step.words(self) -> (Text, Text) {
+  match self {
+    :tick(time) => ("clock", "tick {time}")
+    :shot(s) => ("shot", "put {s.id.name} {s.time} {letter(s.is_home)} {s.player.name} {s.points}")
+    :sub(s) =>
+      ("sub", "put {s.id.name} {s.time} {letter(s.is_home)} {s.leaving.name} {s.entering.name}")
+    :void_shot(id) => ("shot", "void {id.name}")
+    :void_sub(id) => ("sub", "void {id.name}")
+  }
+}
