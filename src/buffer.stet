@@ -22,12 +22,10 @@ pub fn release<Play: Copy + Equal>(
   // No event is lost or doubled.
   claim is_permutation(result.0 + result.1, old waiting)
 
-  var released = List<Event<Play>>(), kept = List<Event<Play>>()
-  for event in take waiting {
-    if is_due(event.place, watermark) { released.push(event) } else { kept.push(event) }
-  }
-
-  (released, kept)
+  // A tick mostly releases a few events of many, so the rest stay where they are.
+  released = waiting.filter(event => is_due(event.place, watermark))
+  if not released.is_empty() { waiting.retain(event => not is_due(event.place, watermark)) }
+  (released, waiting)
 }
 
 pub type Buffer<Play> {
