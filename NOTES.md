@@ -23,5 +23,6 @@
 - An argument that starts with `-`, even `--help`, is the path of a file.
 - Steps that are never used, and the MS of a `silence`, are checked like any others.
 - The run starts, and `stop` counts from, when the whole file has been checked.
+- A step whose MS is 0 answers at once, and so never times out.
 - A message counts as handled once its log lines are written. So a slow reader of standard output
   pauses the feeds between calls, but never makes a call time out.

@@ -31,10 +31,10 @@ pub data Playback {}
 pub Playback is Outside {
   fn read(self, feed: Feed) -> Outside.read {
     Step { delay, outcome } = Cues.next_step(feed)
-    if tasks.sleep(if outcome is :silence { forever } else { delay }) is not :woke {
-      return :canceled
-    }
+    wait = if outcome is :silence { forever } else { delay }
 
+    // A sleep of 0s would let other tasks run, and their work could outlast this call's deadline.
+    if wait > 0s and tasks.sleep(wait) is not :woke { return :canceled }
     match take outcome {
       :message(message) => :message(message)
       :failure => :failed
