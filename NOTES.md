@@ -25,4 +25,4 @@
 - The run starts, and `stop` counts from, when the whole file has been checked.
 - A step whose MS is 0 answers at once, and so never times out.
 - A message counts as handled once its log lines are written. So a slow reader of standard output
-  pauses the feeds between calls, but never makes a call time out.
+  pauses the feeds between calls and delays the summary, but never makes a call time out.
