@@ -1,5 +1,6 @@
 import ./game { Event, Place, Team }
-import ./model { Model, Step }
+import ./games { Game }
+import ./model { Model, ShotPut, Step, SubPut }
 
 fn team(is_home: Bool) -> Team {
   if is_home { :home } else { :away }
@@ -9,27 +10,24 @@ fn message_of(step: Step) -> (Feed, Message) {
   match step {
     :tick(time) => (:clock, :tick(time))
     :shot(put) => {
-      play = Shot { team: team(put.is_home), player: put.player.name, points: put.points }
-      (:shot, :shot(:put(Event { place: Place { time: put.time, id: put.id.name }, play })))
+      play = Shot { team: team(put.is_home), player: put.player, points: put.points }
+      (:shot, :shot(:put(Event { place: Place { time: put.time, id: put.id }, play })))
     }
     :sub(put) => {
-      play = Substitution {
-        team: team(put.is_home),
-        leaving: put.leaving.name,
-        entering: put.entering.name,
-      }
+      play = Substitution { team: team(put.is_home), leaving: put.leaving, entering: put.entering }
 
-      (:sub, :sub(:put(Event { place: Place { time: put.time, id: put.id.name }, play })))
+      (:sub, :sub(:put(Event { place: Place { time: put.time, id: put.id }, play })))
     }
-    :void_shot(id) => (:shot, :shot(:void(id.name)))
-    :void_sub(id) => (:sub, :sub(:void(id.name)))
+    :void_shot(id) => (:shot, :shot(:void(id)))
+    :void_sub(id) => (:sub, :sub(:void(id)))
   }
 }
 
 // Gives the joiner and the model each step whose feed has room, and then ends the clock.
-fn compare_with_model(steps: [Step], capacity: Capacity) {
-  var joiner = Joiner(Lineups(model.starters, model.starters), capacity), plain = Model()
-  for step in steps {
+fn compare_with_model(game: Game, capacity: Capacity) {
+  var joiner = Joiner(Lineups(game.starters.home, game.starters.away), capacity)
+  var plain = Model(game.starters)
+  for step in game.steps {
     (feed, message) = message_of(step)
     expect joiner.has_room(feed) == (plain.waiting_count(feed.name) < capacity)
     if not joiner.has_room(feed) { continue }
@@ -45,11 +43,41 @@ fn compare_with_model(steps: [Step], capacity: Capacity) {
 
 type SmallCapacity = Int where 1 <= it <= 5
 
-test "every message gives the model's log lines" (steps: List<Step>, capacity: SmallCapacity) {
-  compare_with_model(steps, capacity)
+// These types have few values, so that generated steps often meet, and a failure shrinks well.
+type Id = s1 | s10 | s2 | t
+type Name = a | b | c | d
+type Second = Int where 0 <= it <= 5
+type Worth = Int where 0 <= it <= 3
+
+type SmallStep =
+  | tick(Second)
+  | shot(Id, Second, Bool, Name, Worth)
+  | sub(Id, Second, Bool, Name, Name)
+  | void_shot(Id)
+  | void_sub(Id)
+
+fn SmallStep.step(self) -> Step {
+  match self {
+    :tick(time) => :tick(time)
+    :shot(id, time, is_home, player, points) =>
+      :shot(ShotPut { id: id.name, time, is_home, player: player.name, points })
+    :sub(id, time, is_home, leaving, entering) =>
+      :sub(SubPut { id: id.name, time, is_home, leaving: leaving.name, entering: entering.name })
+    :void_shot(id) => :void_shot(id.name)
+    :void_sub(id) => :void_sub(id.name)
+  }
+}
+
+test "every message gives the model's log lines" (steps: List<SmallStep>, capacity: SmallCapacity) {
+  game = Game { starters: games.small_starters, steps: steps.map(small => small.step()) }
+  compare_with_model(game, capacity)
 }
 
 // Generated lists are mostly too short to fill the book and then correct it.
 test "long games give the model's log lines" (seed: u64, capacity: SmallCapacity) {
-  compare_with_model(model.random_steps(seed, 60), capacity)
+  compare_with_model(games.either(seed, 60), capacity)
+}
+
+test "so do games whose buffers never fill" (seed: u64) {
+  compare_with_model(games.wide(seed, 100), 64)
 }

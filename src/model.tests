@@ -1,47 +1,18 @@
 // A slow, plain model of R3 to R12, written from the spec's words. It walks the whole book after
 // every message, and shares no code with the program.
-import random
 
-// These types have few values, so that generated steps often meet.
-pub type Id = s1 | s10 | s2 | t
-pub type Name = a | b | c | d
-pub type Second = Int where 0 <= it <= 5
-pub type Worth = Int where 0 <= it <= 3
+pub data Starters { home: List<Text>, away: List<Text> }
+pub data ShotPut { id: Text, time: Int, is_home: Bool, player: Text, points: Int }
+pub data SubPut { id: Text, time: Int, is_home: Bool, leaving: Text, entering: Text }
 
-pub data ShotPut { id: Id, time: Second, is_home: Bool, player: Name, points: Worth }
-pub data SubPut { id: Id, time: Second, is_home: Bool, leaving: Name, entering: Name }
-
-pub type Step = tick(Second) | shot(ShotPut) | sub(SubPut) | void_shot(Id) | void_sub(Id)
-
-// The clock creeps up through these steps, so that some events wait and others are late.
-pub fn random_steps(seed: u64, count: Size) -> List<Step> {
-  var rng = random.new(seed), steps = List<Step>()
-  for index in 0..count {
-    id = Id.all[rng.below(4)]
-    time = rng.below(6)
-    is_home = rng.below(3) > 0
-    player = Name.all[rng.below(4)]
-    steps.push(match rng.below(10) {
-      0 | 1 => :tick(min(time, index / 6))
-      2..=4 => :shot(ShotPut { id, time, is_home, player, points: rng.below(4) })
-      5..=7 => :sub(SubPut { id, time, is_home, leaving: player, entering: Name.all[rng.below(4)] })
-      8 => :void_shot(id)
-      else => :void_sub(id)
-    })
-  }
-
-  steps
-}
-
-// Both teams start with these players.
-pub const starters: List<Text> = ["c", "a"]
+pub type Step = tick(Int) | shot(ShotPut) | sub(SubPut) | void_shot(Text) | void_sub(Text)
 
 type Item = shot(ShotPut) | sub(SubPut)
 
 fn Item.key(self) -> (Text, Text) {
   match self {
-    :shot(shot) => ("shot", shot.id.name)
-    :sub(sub) => ("sub", sub.id.name)
+    :shot(shot) => ("shot", shot.id)
+    :sub(sub) => ("sub", sub.id)
   }
 }
 
@@ -57,13 +28,14 @@ pub fn letter(is_home: Bool) -> Text {
 }
 
 pub type Model {
+  starters: Starters,
   watermark: Int = -1,
   waiting: List<Item> = [],
   book: List<Item> = [],
   printed: List<(Text, Text)> = [],  // Each log line's ID, and its row or "VOID".
 }
 
-pub fn Model.new() -> Model { Model {} }
+pub fn Model.new(starters: Starters) -> Model { Model { starters } }
 
 pub fn Model.waiting_count(self, feed: Str) -> Int { @waiting.count(item => item.key().0 == feed) }
 
@@ -73,8 +45,8 @@ pub fn Model.handle(edit self, step: Step) -> Text {
     :tick(time) => @watermark = max(@watermark, time)
     :shot(shot) => @put(:shot(shot))
     :sub(sub) => @put(:sub(sub))
-    :void_shot(id) => @void(("shot", id.name))
-    :void_sub(id) => @void(("sub", id.name))
+    :void_shot(id) => @void(("shot", id))
+    :void_sub(id) => @void(("sub", id))
   }
 
   @update()
@@ -103,10 +75,10 @@ fn Model.update(edit self) -> Text {
 
   rows = @walk().rows
   var lines = ""
-  for id in Id.all {
-    is_in_book = rows.any(row => row.0 == id.name)
-    if not is_in_book and @last_line(id.name) is some(last) and last != "VOID" {
-      lines += "VOID {id.name} {@print(id.name, "VOID")}\n"
+  for id in Set.of(@printed.map(line => line.0)).keys() {
+    is_in_book = rows.any(row => row.0 == id)
+    if not is_in_book and @last_line(id) is some(last) and last != "VOID" {
+      lines += "VOID {id} {@print(id, "VOID")}\n"
     }
   }
 
@@ -143,10 +115,8 @@ fn Walk.lineup(self, team: Text) -> List<Text> {
 
 pub fn Model.walk(self) -> Walk {
   var walk = Walk {}
-  for name in starters {
-    walk.players[("H", name)] = Player { is_on_floor: true }
-    walk.players[("A", name)] = Player { is_on_floor: true }
-  }
+  for name in @starters.home { walk.players[("H", name)] = Player { is_on_floor: true } }
+  for name in @starters.away { walk.players[("A", name)] = Player { is_on_floor: true } }
 
   for item in @book.sorted_by(each => (each.time(), each is :sub(_), each.key().1)) {
     match item {
@@ -161,24 +131,24 @@ pub fn Model.walk(self) -> Walk {
 fn Walk.shoot(edit self, shot: ShotPut) {
   team = letter(shot.is_home)
   if shot.is_home { @home += shot.points } else { @away += shot.points }
-  @players.get_or_insert((team, shot.player.name), Player {}).points += shot.points
+  @players.get_or_insert((team, shot.player), Player {}).points += shot.points
   for name in @lineup(team) { @players[(team, name)].plus_minus += shot.points }
   other = letter(not shot.is_home)
   for name in @lineup(other) { @players[(other, name)].plus_minus -= shot.points }
 
-  var row = "{shot.time} {team} {shot.player.name} {shot.points} {@home}-{@away}"
+  var row = "{shot.time} {team} {shot.player} {shot.points} {@home}-{@away}"
   row += " {@lineup("H").sorted().join(",")} {@lineup("A").sorted().join(",")}"
-  if not @lineup(team).has(shot.player.name) { row += " off" }
-  @rows.push((shot.id.name, row))
+  if not @lineup(team).has(shot.player) { row += " off" }
+  @rows.push((shot.id, row))
 }
 
 fn Walk.swap(edit self, sub: SubPut) {
   team = letter(sub.is_home)
-  if @lineup(team).has(sub.leaving.name) and not @lineup(team).has(sub.entering.name) {
-    @players[(team, sub.leaving.name)].is_on_floor = false
-    @players.get_or_insert((team, sub.entering.name), Player {}).is_on_floor = true
+  if @lineup(team).has(sub.leaving) and not @lineup(team).has(sub.entering) {
+    @players[(team, sub.leaving)].is_on_floor = false
+    @players.get_or_insert((team, sub.entering), Player {}).is_on_floor = true
   } else {
-    @skipped.push(sub.id.name)
+    @skipped.push(sub.id)
   }
 }
 
@@ -187,10 +157,10 @@ pub fn Model.summary(self, failures: [Int]) -> Text {
   walk = @walk()
   var lines = walk.skipped.map(id => "SKIPPED {id}\n").join("")
   for team in ["H", "A"] {
-    for name in Name.all {
-      player = walk.players.get((team, name.name)) else continue
+    for (_, name) in walk.players.keys().filter(key => key.0 == team).sorted() {
+      player = walk.players[(team, name)]
       balance = if player.plus_minus > 0 { "+{player.plus_minus}" } else { "{player.plus_minus}" }
-      lines += "PLAYER {team} {name.name} {player.points} {balance}\n"
+      lines += "PLAYER {team} {name} {player.points} {balance}\n"
     }
   }
 
@@ -199,14 +169,17 @@ pub fn Model.summary(self, failures: [Int]) -> Text {
   lines
 }
 
+pub fn Starters.lines(self) -> Text {
+  "starters H {@home.join(" ")}\nstarters A {@away.join(" ")}\n"
+}
+
 // The step as a scenario file has it: its feed, and its outcome.
 pub fn Step.words(self) -> (Text, Text) {
   match self {
     :tick(time) => ("clock", "tick {time}")
-    :shot(s) => ("shot", "put {s.id.name} {s.time} {letter(s.is_home)} {s.player.name} {s.points}")
-    :sub(s) =>
-      ("sub", "put {s.id.name} {s.time} {letter(s.is_home)} {s.leaving.name} {s.entering.name}")
-    :void_shot(id) => ("shot", "void {id.name}")
-    :void_sub(id) => ("sub", "void {id.name}")
+    :shot(s) => ("shot", "put {s.id} {s.time} {letter(s.is_home)} {s.player} {s.points}")
+    :sub(s) => ("sub", "put {s.id} {s.time} {letter(s.is_home)} {s.leaving} {s.entering}")
+    :void_shot(id) => ("shot", "void {id}")
+    :void_sub(id) => ("sub", "void {id}")
   }
 }

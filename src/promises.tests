@@ -2,8 +2,9 @@
 import random
 import sim
 import ./feeds { Outside }
+import ./games { Game }
 import ./joiner { Joiner }
-import ./model { Model, Step }
+import ./model { Model, Starters }
 import ./playback { Cues, Playback }
 import ./readers
 import ./run { Run }
@@ -14,11 +15,10 @@ type SmallCapacity = Int where 1 <= it <= 5
 
 // Gives each step a delay, and now and then a failed call first. No call can time out, and no feed
 // can go down. Returns the file, and each feed's failures.
-fn scenario_file(steps: [Step], capacity: Int, seed: u64) -> (Text, List<Int>) {
+fn scenario_file(game: Game, capacity: Int, seed: u64) -> (Text, List<Int>) {
   var rng = random.new(seed), failed = List<Text>()
-  names = model.starters.join(" ")
-  var file = "starters H {names}\nstarters A {names}\nbuffer {capacity}\ntimeout 86400000\n"
-  for step in steps {
+  var file = "{game.starters.lines()}buffer {capacity}\ntimeout 86400000\n"
+  for step in game.steps {
     (feed, outcome) = step.words()
     if rng.below(10) == 0 {
       file += "{feed} {100 * rng.below(3)} fail\n"
@@ -62,10 +62,10 @@ fn last_rows(log: Str) -> Map<Text, Text> {
   rows
 }
 
-fn expect_whole_game(steps: [Step], failures: [Int], run: Run, log: Str) {
+fn expect_whole_game(game: Game, failures: [Int], run: Run, log: Str) {
   // The model knows nothing of the delays or the capacity.
-  var plain = Model()
-  for step in steps { _ = plain.handle(step) }
+  var plain = Model(game.starters)
+  for step in game.steps { _ = plain.handle(step) }
   _ = plain.end_clock()
 
   expect last_rows(log) == Map.of_pairs(plain.walk().rows)  // P4
@@ -76,39 +76,39 @@ test "P4, P5: any delays and capacity give the same rows and summary" (
   seed: u64,
   capacity: SmallCapacity,
 ) {
-  steps = model.random_steps(seed, 40)
-  (file, failures) = scenario_file(steps, capacity, seed +% 1)
+  game = games.either(seed, 40)
+  (file, failures) = scenario_file(game, capacity, seed +% 1)
   (run, log) = play(file)
-  expect_whole_game(steps, failures, run, log)
+  expect_whole_game(game, failures, run, log)
 }
 
 test "P4, P5: so does any order of the tasks" {
-  steps = model.random_steps(7, 40)
-  (file, failures) = scenario_file(steps, 2, 8)
+  game = games.either(7, 40)
+  (file, failures) = scenario_file(game, 2, 8)
   (run, log) = simulate(only: [], () => play(file))
-  expect_whole_game(steps, failures, run, log)
+  expect_whole_game(game, failures, run, log)
 }
 
 // The model's book, if it has just the events that are in this run's.
-fn model_of_book(run: Run) -> Model {
-  var plain = Model()
+fn model_of_book(run: Run, starters: Starters) -> Model {
+  var plain = Model(starters)
   for event in run.joiner.book.shots.events() {
     _ = plain.handle(:shot(model.ShotPut {
-      id: model.Id.from_name(event.place.id) else panic("the ID is the model's"),
+      id: event.place.id,
       time: event.place.time,
       is_home: event.play.team is :home,
-      player: player(event.play.player),
+      player: event.play.player,
       points: event.play.points,
     }))
   }
 
   for event in run.joiner.book.subs.events() {
     _ = plain.handle(:sub(model.SubPut {
-      id: model.Id.from_name(event.place.id) else panic("the ID is the model's"),
+      id: event.place.id,
       time: event.place.time,
       is_home: event.play.team is :home,
-      leaving: player(event.play.leaving),
-      entering: player(event.play.entering),
+      leaving: event.play.leaving,
+      entering: event.play.entering,
     }))
   }
 
@@ -116,16 +116,13 @@ fn model_of_book(run: Run) -> Model {
   plain
 }
 
-fn player(name: Str) -> model.Name {
-  model.Name.from_name(name) else panic("the name is the model's")
-}
-
 test "P4: the log matches the book when a run is stopped, or feeds time out and go down" (
   seed: u64,
   capacity: SmallCapacity,
 ) {
-  (file, _) = scenario_file(model.random_steps(seed, 40), capacity, seed +% 1)
+  game = games.either(seed, 40)
+  (file, _) = scenario_file(game, capacity, seed +% 1)
   ending = each("stop {seed % 4000}\ntimeout 2000", "retries 1\ntimeout 500")
   (run, log) = play(file.replace("timeout 86400000", ending))
-  expect last_rows(log) == Map.of_pairs(model_of_book(run).walk().rows)
+  expect last_rows(log) == Map.of_pairs(model_of_book(run, game.starters).walk().rows)
 }

@@ -1,0 +1,81 @@
+// Generated games, for the tests that compare the program with the model.
+import random { Rng }
+import ./model { ShotPut, Starters, Step, SubPut }
+
+pub data Game { starters: Starters, steps: List<Step> }
+
+// What one game is drawn from. The lists are short, so that its steps often meet.
+data Cast { starters: Starters, ids: List<Text>, names: List<Text>, times: List<Int> }
+
+pub const small_starters = Starters { home: ["c", "a"], away: ["c", "a"] }
+
+// A crowded game, in which nearly every step corrects or ties with an earlier one.
+pub fn small(seed: u64, step_count: Size) -> Game {
+  var rng = random.new(seed)
+  cast = Cast {
+    starters: small_starters,
+    ids: ["s1", "s10", "s2", "t"],
+    names: ["a", "b", "c", "d"],
+    times: [0, 1, 2, 3, 4, 5],
+  }
+
+  cast.draw_game(edit rng, step_count)
+}
+
+// Every kind of byte, prefixes of each other, the longest size, and the formats' own words.
+const words: List<Text> = "a A b B z Z ab aB a- a_ a0 - _ 0 7 007 9 10 H off end VOID".split(' ')
+    .map(word => copy word)
+  + ["x".repeat(31), "x".repeat(32), "x".repeat(31) + "X"]
+
+// Each of these is used along with the second after it.
+const edge_times: List<Int> = [0, 9, 255, 32_767, 35_999]
+
+// A game with any number of starters, with names of every kind, and with times over their range.
+pub fn wide(seed: u64, step_count: Size) -> Game {
+  var rng = random.new(seed), times = List<Int>()
+  for _ in 0..=rng.below(5) {
+    time = if rng.below(2) == 0 { rng.below(36_000) } else { pick(edit rng, edge_times) }
+    times += [time, time + 1]
+  }
+
+  lineup_size = 1 + rng.below(5)
+  names = pick_several(edit rng, words, lineup_size + 1 + rng.below(3))
+  home = pick_several(edit rng, names, lineup_size)
+  away = pick_several(edit rng, names, lineup_size)
+  ids = pick_several(edit rng, words, 1 + rng.below(words.size))
+  cast = Cast { starters: Starters { home, away }, ids, names, times: times.sorted() }
+  cast.draw_game(edit rng, step_count)
+}
+
+// Each test that calls this runs on both kinds of game.
+pub fn either(seed: u64, step_count: Size) -> Game {
+  if each(false, true) { wide(seed, step_count) } else { small(seed, step_count) }
+}
+
+// The clock creeps up through the steps, so that some events wait and others are late.
+fn Cast.draw_game(self, edit rng: Rng, step_count: Size) -> Game {
+  var steps = List<Step>()
+  for index in 0..step_count {
+    id = pick(edit rng, @ids)
+    time = pick(edit rng, @times)
+    is_home = rng.below(3) > 0
+    player = pick(edit rng, @names)
+    steps.push(match rng.below(10) {
+      0 | 1 => :tick(min(time, @times[min(index / 6, @times.size - 1)]))
+      2..=4 => :shot(ShotPut { id, time, is_home, player, points: rng.below(4) })
+      5..=7 => :sub(SubPut { id, time, is_home, leaving: player, entering: pick(edit rng, @names) })
+      8 => :void_shot(id)
+      else => :void_sub(id)
+    })
+  }
+
+  Game { starters: @starters, steps }
+}
+
+pub fn pick<T: Copy + Owned>(edit rng: Rng, choices: [T]) -> T { choices[rng.below(choices.size)] }
+
+fn pick_several(edit rng: Rng, choices: [Text], count: Int) -> List<Text> {
+  var shuffled = copy choices
+  rng.shuffle(edit shuffled)
+  copy shuffled[..count]
+}
