@@ -1,6 +1,7 @@
 // Generated games, for the tests that compare the program with the model.
 import random { Rng }
 import ./model { ShotPut, Starters, Step, SubPut }
+import ./run_model { Cue, Outcome, Plan }
 
 pub data Game { starters: Starters, steps: List<Step> }
 
@@ -72,7 +73,41 @@ fn Cast.draw_game(self, edit rng: Rng, step_count: Size) -> Game {
   Game { starters: @starters, steps }
 }
 
-pub fn pick<T: Copy + Owned>(edit rng: Rng, choices: [T]) -> T { choices[rng.below(choices.size)] }
+// A scenario for the game, in which any feed may fail, time out, go down or end early, and the
+// operator may stop the run. Each delay is below `spread` beats, so a low spread makes many ties.
+pub fn Game.troubled_plan(self, seed: u64, spread: Int) -> Plan {
+  var rng = random.new(seed), cues = List<Cue>()
+  for step in @steps {
+    feed = step.words().0
+    while rng.below(8) == 0 {
+      outcome: Outcome = match rng.below(10) {
+        0 => :end
+        1..=3 => :silence
+        else => :failure
+      }
+
+      cues.push(Cue { feed, delay: beat * rng.below(spread), outcome })
+    }
+
+    delay = if rng.below(4) == 0 { 0 } else { beat * rng.below(spread) }
+    cues.push(Cue { feed, delay, outcome: :message(step) })
+  }
+
+  Plan {
+    starters: @starters,
+    cues,
+    capacity: pick(edit rng, [1, 2, 3, 5, 64]),
+    timeout: beat * (spread - rng.below(spread / 4 + 3)).clamp(0, spread) + beat / 2,
+    retries: rng.below(4),
+    backoff: beat * rng.below(spread),
+    stop: if rng.below(2) == 0 { beat * rng.below(spread * @steps.size / 3 + 1) } else { none },
+  }
+}
+
+// Delays are whole beats and a timeout ends on a half, so happenings tie or are 200 ms apart (R1).
+const beat = 400
+
+fn pick<T: Copy + Owned>(edit rng: Rng, choices: [T]) -> T { choices[rng.below(choices.size)] }
 
 fn pick_several(edit rng: Rng, choices: [Text], count: Int) -> List<Text> {
   var shuffled = copy choices

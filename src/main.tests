@@ -1,5 +1,8 @@
 // These tests run the real main on a simulated machine.
+import sim
 import server/scenarios { CommandResult, run_command, start_command }
+import ./games
+import ./run_model { Ending, Plan }
 
 fn on_machine(file: Str, scene: fn()) {
   scenarios.run(main, autostart: false, files: [("g.txt", file.bytes), ("--help", "")], scene)
@@ -327,6 +330,35 @@ test "a feed that's down has its events released or held like any other" with sc
     exit_code: 1,
     stderr: feed_down,
   )
+}
+
+// The whole output, the exit code and the message are what the model of a run gives.
+fn expect_modeled_run(plan: Plan) {
+  sim.set_max_delay(0ms)
+  on_machine(plan.file(), () => {
+    outcome = run_command("g.txt")
+    expect plan.endings().has(Ending { output: outcome.stdout, exit_code: outcome.exit_code })
+    expect outcome.stderr == match outcome.exit_code {
+      1 => feed_down
+      3 => stopped
+      else => ""
+    }
+  })
+}
+
+test "a run that's stopped, times out or goes down ends as in the model" (seed: u64)
+    with scenarios {
+  expect_modeled_run(games.either(seed, 40).troubled_plan(seed +% 1, spread: 200))
+}
+
+test "so does one in which answers, deadlines and the stop tie" (seed: u64) with scenarios {
+  expect_modeled_run(games.either(seed, 8).troubled_plan(seed +% 1, spread: 3))
+}
+
+test "so does any order of the tasks" with scenarios {
+  seed = u64(each(0..6))
+  plan = games.wide(seed, 8).troubled_plan(seed, spread: 3)
+  simulate(only: [], () => expect_modeled_run(plan))
 }
 
 fn expect_refusal(arguments: Str, exit_code: Int, message: Str) {

@@ -73,6 +73,10 @@ fn Model.update(edit self) -> Text {
     @book.push(item)
   }
 
+  // These orders mean nothing, but let run_model.tests see that two models are the same.
+  @waiting.sort_by(item => item.key())
+  @book.sort_by(item => item.key())
+
   rows = @walk().rows
   var lines = ""
   for id in Set.of(@printed.map(line => line.0)).keys() {
@@ -152,10 +156,17 @@ fn Walk.swap(edit self, sub: SubPut) {
   }
 }
 
-// The summary of a run in which all three feeds end.
-pub fn Model.summary(self, failures: [Int]) -> Text {
+pub const feed_names: List<Text> = ["clock", "shot", "sub"]
+
+// `states` and `failures` have an item for each feed.
+pub fn Model.summary(self, states: [Text], failures: [Int]) -> Text {
+  var lines = ""
+  for item in @waiting.sorted_by(each => (each is :sub(_), each.time(), each.key().1)) {
+    lines += "HELD {item.key().0} {item.key().1}\n"
+  }
+
   walk = @walk()
-  var lines = walk.skipped.map(id => "SKIPPED {id}\n").join("")
+  for id in walk.skipped { lines += "SKIPPED {id}\n" }
   for team in ["H", "A"] {
     for (_, name) in walk.players.keys().filter(key => key.0 == team).sorted() {
       player = walk.players[(team, name)]
@@ -165,7 +176,7 @@ pub fn Model.summary(self, failures: [Int]) -> Text {
   }
 
   lines += "FINAL {walk.home}-{walk.away}\n"
-  for index, feed in ["clock", "shot", "sub"] { lines += "FEED {feed} ended {failures[index]}\n" }
+  for index, feed in feed_names { lines += "FEED {feed} {states[index]} {failures[index]}\n" }
   lines
 }
 
