@@ -1,6 +1,7 @@
 // The box score: what each player scored, and how their team did while they played (R12).
 import ./game { Event, Score, Shot, Substitution, Team }
-import ./lineup { Verdict }
+import ./lineup { Verdict, is_distinct }
+import ./rules
 
 // An event of either feed.
 pub type Happening = shot(Shot) | sub(Event<Substitution>)
@@ -27,19 +28,93 @@ pub spec fn total_plus_minus(players: Players) -> Int {
   players.values().sum(each => each.plus_minus)
 }
 
+spec fn points_of(players: Players, name: Text) -> Int {
+  if players.get(name) is some(figures) { figures.points } else { 0 }
+}
+
+spec fn plus_minus_of(players: Players, name: Text) -> Int {
+  if players.get(name) is some(figures) { figures.plus_minus } else { 0 }
+}
+
+// These are just the players that R12 lists for the team, each with the figures that it gives them.
+pub spec fn follows_rules(
+  players: Players,
+  starters: [Text],
+  team: Team,
+  game: [Happening],
+) -> Bool {
+  every name: Text {
+    players.has(name) == rules.is_listed(starters, team, name, game)
+      and points_of(players, name) == rules.points(team, name, game)
+      and plus_minus_of(players, name) == rules.plus_minus(starters, team, name, game)
+  }
+}
+
 // One team, partway through the game. So that a shot needn't visit everyone on the floor, a player
 // is charged the team's lead on coming in, and credited its lead on going out.
 type Side { floor: List<Text>, players: Players = Map() }
 
+spec fn Side.lists(self, name: Text) -> Bool { @players.has(name) or @floor.has(name) }
+
+spec fn Side.plus_minus(self, name: Text, lead: Int) -> Int {
+  plus_minus_of(@players, name) + if @floor.has(name) { lead } else { 0 }
+}
+
+// The side stands as the rules have it after these happenings.
+spec fn Side.follows(self, starters: [Text], team: Team, game: [Happening], lead: Int) -> Bool {
+  @floor == rules.floor_after(starters, team, rules.subs_in(game))
+    and is_distinct(@floor)
+    and every name: Text {
+      @lists(name) == rules.is_listed(starters, team, name, game)
+        and points_of(@players, name) == rules.points(team, name, game)
+        and @plus_minus(name, lead) == rules.plus_minus(starters, team, name, game)
+    }
+}
+
 fn Side.add_points(edit self, player: Text, points: Int) {
+  claim @floor == old @floor
+  claim total_points(@players) == total_points(old @players) + points
+  claim total_plus_minus(@players) == total_plus_minus(old @players)
+  claim every name: Text {
+    @players.has(name) == ((old @players).has(name) or name == player)
+      and points_of(@players, name)
+        == points_of(old @players, name) + (if name == player { points } else { 0 })
+      and plus_minus_of(@players, name) == plus_minus_of(old @players, name)
+  }
+
   @players.get_or_insert(player, Figures {}).points += points
 }
 
 fn Side.credit(edit self, player: Text, lead: Int) {
+  claim @floor == old @floor
+  claim total_points(@players) == total_points(old @players)
+  claim total_plus_minus(@players) == total_plus_minus(old @players) + lead
+  claim every name: Text {
+    @players.has(name) == ((old @players).has(name) or name == player)
+      and points_of(@players, name) == points_of(old @players, name)
+      and plus_minus_of(@players, name)
+        == plus_minus_of(old @players, name) + (if name == player { lead } else { 0 })
+  }
+
   @players.get_or_insert(player, Figures {}).plus_minus += lead
 }
 
 fn Side.substitute(edit self, sub: Substitution, lead: Int) -> Verdict {
+  claim (result == :allowed) == rules.takes_effect(old @floor, sub)
+  claim if result == :refused { identical(self, old self) }
+  claim if result == :allowed {
+    @floor == (old @floor).map(name => if name == sub.leaving { sub.entering } else { name })
+  }
+
+  claim if is_distinct(old @floor) { is_distinct(@floor) }
+  claim total_points(@players) == total_points(old @players)
+  claim total_plus_minus(@players) == total_plus_minus(old @players)
+  claim every name: Text {
+    @lists(name) == ((old self).lists(name) or (result == :allowed and name == sub.entering))
+      and points_of(@players, name) == points_of(old @players, name)
+      and @plus_minus(name, lead) == (old self).plus_minus(name, lead)
+  }
+
   (verdict, floor) = lineup.substitute(@floor, sub.leaving, sub.entering)
   if verdict is :allowed {
     @floor = floor
@@ -54,8 +129,28 @@ fn Side.substitute(edit self, sub: Substitution, lead: Int) -> Verdict {
 fn Side.finish(take self, lead: Int) -> Players {
   claim total_points(result) == total_points(old @players)
   claim total_plus_minus(result) == total_plus_minus(old @players) + old @floor.size * lead
+  claim if is_distinct(old @floor) {
+    every name: Text {
+      result.has(name) == (old self).lists(name)
+        and points_of(result, name) == points_of(old @players, name)
+        and plus_minus_of(result, name) == (old self).plus_minus(name, lead)
+    }
+  }
 
-  for player in copy @floor { @credit(player, lead) }
+  spec was = self
+  for at, player in copy @floor {
+    invariant if is_distinct(was.floor) {
+      every name: Text {
+        @players.has(name) == (was.players.has(name) or was.floor[..at].has(name))
+          and points_of(@players, name) == points_of(was.players, name)
+          and plus_minus_of(@players, name)
+            == plus_minus_of(was.players, name) + (if was.floor[..at].has(name) { lead } else { 0 })
+      }
+    }
+
+    @credit(player, lead)
+  }
+
   @players
 }
 
@@ -69,12 +164,27 @@ pub fn tally(home_starters: [Text], away_starters: [Text], game: [Happening]) ->
   claim result.score.away == total_points(result.away)
   claim total_plus_minus(result.home) + total_plus_minus(result.away) == 0
 
+  // R8 and R12
+  claim result.skipped == rules.refused_ids(home_starters, away_starters, rules.subs_in(game))
+  claim if is_distinct(home_starters) { follows_rules(result.home, home_starters, :home, game) }
+  claim if is_distinct(away_starters) { follows_rules(result.away, away_starters, :away, game) }
+
   var home = Side { floor: copy home_starters }, away = Side { floor: copy away_starters }
   var score = Score {}, skipped = List<Text>()
-  for happening in game {
+  for at, happening in game {
     invariant score.home == total_points(home.players) and score.away == total_points(away.players)
     invariant total_plus_minus(home.players) == 0 and total_plus_minus(away.players) == 0
     invariant home.floor.size == away.floor.size
+    invariant home.floor == rules.floor_after(home_starters, :home, rules.subs_in(game[..at]))
+    invariant away.floor == rules.floor_after(away_starters, :away, rules.subs_in(game[..at]))
+    invariant skipped == rules.refused_ids(home_starters, away_starters, rules.subs_in(game[..at]))
+    invariant if is_distinct(home_starters) {
+      home.follows(home_starters, :home, game[..at], score.home - score.away)
+    }
+
+    invariant if is_distinct(away_starters) {
+      away.follows(away_starters, :away, game[..at], score.away - score.home)
+    }
 
     match happening {
       :shot(shot) => {

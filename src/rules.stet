@@ -1,0 +1,69 @@
+// R8 and R12 in the spec's words, for claims to use. None of this is built, and it calls none of
+// the code that it judges.
+import ./game { Event, Shot, Substitution, Team }
+import ./tally { Happening }
+
+pub spec fn takes_effect(floor: [Text], sub: Substitution) -> Bool {
+  floor.has(sub.leaving) and not floor.has(sub.entering)
+}
+
+// Who is on the floor for a team after these substitutions, in no particular order.
+pub spec fn floor_after(starters: [Text], team: Team, subs: [Event<Substitution>]) -> [Text] {
+  claim result.size == starters.size
+
+  last = subs.last() else return starters
+  floor = floor_after(starters, team, subs[..subs.size - 1])
+  if last.play.team != team or not takes_effect(floor, last.play) { return floor }
+  floor.map(name => if name == last.play.leaving { last.play.entering } else { name })
+}
+
+// The IDs of the substitutions that are refused, in order.
+pub spec fn refused_ids(home: [Text], away: [Text], subs: [Event<Substitution>]) -> [Text] {
+  last = subs.last() else return []
+  earlier = subs[..subs.size - 1]
+  floor = match last.play.team {
+    :home => floor_after(home, :home, earlier)
+    :away => floor_after(away, :away, earlier)
+  }
+
+  refused_ids(home, away, earlier)
+    + if takes_effect(floor, last.play) { [] } else { [last.place.id] }
+}
+
+pub spec fn subs_in(game: [Happening]) -> [Event<Substitution>] {
+  last = game.last() else return []
+  subs_in(game[..game.size - 1]) + if last is :sub(sub) { [sub] } else { [] }
+}
+
+// What a shot is worth to everyone in this team's lineup.
+pub spec fn swing(team: Team, shot: Shot) -> Int {
+  if shot.team == team { shot.points } else { -shot.points }
+}
+
+pub spec fn points(team: Team, name: Text, game: [Happening]) -> Int {
+  game.sum(each => if each is :shot(shot) and shot.team == team and shot.player == name {
+    shot.points
+  } else {
+    0
+  })
+}
+
+pub spec fn plus_minus(starters: [Text], team: Team, name: Text, game: [Happening]) -> Int {
+  last = game.last() else return 0
+  earlier = game[..game.size - 1]
+  is_on_floor = floor_after(starters, team, subs_in(earlier)).has(name)
+  plus_minus(starters, team, name, earlier)
+    + if last is :shot(shot) and is_on_floor { swing(team, shot) } else { 0 }
+}
+
+// The summary lists every starter, every shooter and everyone who was brought in.
+pub spec fn is_listed(starters: [Text], team: Team, name: Text, game: [Happening]) -> Bool {
+  last = game.last() else return starters.has(name)
+  earlier = game[..game.size - 1]
+  is_listed(starters, team, name, earlier) or match last {
+    :shot(shot) => shot.team == team and shot.player == name
+    :sub(sub) => sub.play.team == team
+      and sub.play.entering == name
+      and takes_effect(floor_after(starters, team, subs_in(earlier)), sub.play)
+  }
+}
