@@ -1,5 +1,5 @@
 // The events of one feed that wait for the clock (R5 to R7).
-import ./game { Event, GameTime, Place }
+import ./game { Event, GameTime, Place, is_in_order }
 
 pub const before_game = -1
 pub const after_game = game.max_time + 1
@@ -29,35 +29,62 @@ pub fn release<Play: Copy + Equal>(
 }
 
 pub type Buffer<Play> {
-  capacity: Capacity,
-  pub readonly events: List<Event<Play>>,  // Ordered by place.
-  times: Map<Text, GameTime>,              // Each waiting ID's time, by which its event is found.
-} where events.size <= capacity
+  pub readonly capacity: Capacity,
+  pub readonly events: List<Event<Play>>,
+  times: Map<Text, GameTime>,  // Each waiting ID's time, by which its event is found.
+}
+  claim @events.size <= @capacity  // P5
+  claim is_in_order(@events)
+
+  // `events` and `times` agree, so an ID waits at most once, and can always be found.
+  claim every event in @events { @times.get(event.place.id) == event.place.time }
+  claim every id, time in @times {
+    any event in @events { event.place == Place { time, id } }
+  }
 
 pub fn Buffer.new<Play>(capacity: Capacity) -> Buffer<Play> {
+  claim result.capacity == capacity and result.events.is_empty()
+
   Buffer { capacity, events: [], times: Map() }
 }
 
 pub fn Buffer.has_room<Play>(self) -> Bool { @events.size < @capacity }
 
-fn Buffer.position<Play>(self, place: Place) -> Size {
-  @events.partition_point(event => event.place < place)
+fn position<Play>(events: [Event<Play>], place: Place) -> Size {
+  proved require is_in_order(events)
+  claim result <= events.size
+  claim every i, event in events { (i < result) == (event.place < place) }
+
+  events.partition_point(event => event.place < place)
 }
 
-pub fn Buffer.hold<Play>(edit self, take event: Event<Play>) {
+pub fn Buffer.hold<Play: Equal>(edit self, take event: Event<Play>) {
   require @has_room() and not @times.has(event.place.id)
+  claim @capacity == old @capacity and @events.size == (old @events).size + 1
+  claim every other: Event<Play> {
+    @events.has(other) == ((old @events).has(other) or other == old event)
+  }
 
   @times[event.place.id] = event.place.time
-  @events.insert(@position(event.place), event)
+  @events.insert(position(@events, event.place), event)
 }
 
 // Does nothing if no event with this ID is waiting.
-pub fn Buffer.discard<Play>(edit self, id: Str) {
+pub fn Buffer.discard<Play: Equal>(edit self, id: Str) {
+  claim @capacity == old @capacity and @events.size <= (old @events).size
+  claim every event: Event<Play> {
+    @events.has(event) == ((old @events).has(event) and event.place.id != id)
+  }
+
   time = @times.swap_remove(id) else return
-  _ = @events.remove(@position(Place { time, id }))
+  _ = @events.remove(position(@events, Place { time, id }))
 }
 
 pub fn Buffer.take_due<Play: Copy + Equal>(edit self, watermark: Watermark) -> List<Event<Play>> {
+  claim @capacity == old @capacity
+  claim result == (old @events).filter(event => event.place.time <= watermark)
+  claim @events == (old @events).filter(event => event.place.time > watermark)
+
   (released, kept) = release(replace(edit @events, []), watermark)
   @events = kept
   for event in released { _ = @times.swap_remove(event.place.id) }

@@ -22,6 +22,12 @@ pub data Substitution { team: Team, leaving: Text, entering: Text }
 // A shot or a substitution, as its feed reports it.
 pub data Event<Play> { place: Place, play: Play }
 
+pub spec fn is_in_order<Play: Any>(events: [Event<Play>]) -> Bool {
+  every j in 0..events.size {
+    every i in 0..j { events[i].place < events[j].place }
+  }
+}
+
 pub data Score { home: Int = 0, away: Int = 0 }
 
 pub fn Score.after(self, shot: Shot) -> Score {
