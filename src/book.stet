@@ -29,7 +29,7 @@ pub fn Book.settle(edit self) -> List<(Place, Row)> {
     time: place.time,
     shot,
     score: (previous?.score else Score {}).after(shot),
-    lineups: @subs.state_before(start_of(place.time)) else @starters,
+    lineups: timeline.state_before(@subs.entries, start_of(place.time)) else @starters,
   })
 }
 
