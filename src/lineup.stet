@@ -1,5 +1,6 @@
 // Who is on the floor, and the rule for substitutions (R8).
 import ./game { Substitution, Team }
+import ./rules
 
 pub type Verdict = allowed | refused
 
@@ -39,11 +40,46 @@ test substitute {
 // however they came on.
 pub type Lineups { pub readonly home: List<Text>, pub readonly away: List<Text> }
 
+// Both teams have as many names, sorted, and none twice.
+pub spec fn Lineups.is_legal(self) -> Bool {
+  @home.size == @away.size
+    and is_distinct(@home)
+    and is_distinct(@away)
+    and @home.is_sorted()
+    and @away.is_sorted()
+}
+
+pub spec fn Lineups.of(self, team: Team) -> [Text] {
+  match team {
+    :home => @home
+    :away => @away
+  }
+}
+
+// These are the lineups that R8 gives after the substitution.
+pub spec fn Lineups.follow(self, before: Lineups, sub: Substitution) -> Bool {
+  every team: Team {
+    every name: Text {
+      @of(team).has(name)
+        == if team == sub.team and rules.takes_effect(before.of(team), sub) {
+          name == sub.entering or (name != sub.leaving and before.of(team).has(name))
+        } else {
+          before.of(team).has(name)
+        }
+    }
+  }
+}
+
 pub fn Lineups.new(home: [Text], away: [Text]) -> Lineups {
+  claim if is_distinct(home) and is_distinct(away) and home.size == away.size { result.is_legal() }
+  claim is_permutation(result.home, home) and is_permutation(result.away, away)
+
   Lineups { home: home.sorted(), away: away.sorted() }
 }
 
 pub fn Lineups.has(self, team: Team, player: Text) -> Bool {
+  claim result == @of(team).has(player)
+
   match team {
     :home => @home.has(player)
     :away => @away.has(player)
@@ -51,6 +87,9 @@ pub fn Lineups.has(self, team: Team, player: Text) -> Bool {
 }
 
 pub fn Lineups.after(self, sub: Substitution) -> Lineups {
+  claim result.follow(self, sub)
+  claim if @is_legal() { result.is_legal() }
+
   match sub.team {
     :home => Lineups(substitute(@home, sub.leaving, sub.entering).1, @away)
     :away => Lineups(@home, substitute(@away, sub.leaving, sub.entering).1)

@@ -3,7 +3,7 @@ import ./buffer { Capacity }
 import ./feeds { Feed, Message }
 import ./game { Event, GameTime, Place, Points, Shot, Substitution, Team }
 import ./health { Policy, Retries }
-import ./lineup { Lineups }
+import ./lineup { Lineups, is_distinct }
 import ./playback { Outcome, Script, Step }
 
 const default_capacity = 64
@@ -39,8 +39,12 @@ type Draft {
   stop: Duration? = none,
   script: Script = Script(),
 }
+  claim if @home is some(names) { is_distinct(names) }
+  claim if @away is some(names) { is_distinct(names) }
 
 pub fn parse(file: [u8]) -> Scenario {
+  claim if succeeds { result.starters.is_legal() }
+
   // Only a comment can have bytes that aren't ASCII, so it doesn't matter what replaces them.
   text = file.utf8_lossy().replace("\r\n", "\n")
   var draft = Draft {}, line_number = 0
@@ -138,6 +142,8 @@ fn parse_message(feed: Feed, fields: [Str]) -> Message {
 }
 
 fn parse_lineup(fields: [Str]) -> List<Text> {
+  claim if succeeds { is_distinct(result) }
+
   if not 1 <= fields.size <= max_lineup_size { fail BadLine {} }
   names = fields.map(field => parse_name(field))
   if Set.of(names).size < names.size { fail BadLine {} }
