@@ -1,20 +1,79 @@
 // The events in force, and the row that each shot has (R4, R8).
+part proofs/book
+
+import sorted
 import ./game { Event, GameTime, Place, Score, Shot, Substitution }
 import ./lineup { Lineups }
 import ./tally { BoxScore, Happening }
-import ./timeline { Timeline }
+import ./timeline {
+  Entries, Listed, Timeline, has_same_events, is_passed_over, lists_changes, state_ahead_of,
+  state_at, state_below,
+}
 
 // The score includes this shot. Shots with no substitution between them share their lineups.
 pub data Row { time: GameTime, shot: Shot, score: Score, lineups: Frozen<Lineups> }
 
 // Shots and substitutions are kept apart, so that a change of score walks no substitutions.
 pub type Book {
-  starters: Frozen<Lineups>,
+  pub readonly starters: Frozen<Lineups>,
   pub shots: Timeline<Shot, Row>,
   pub subs: Timeline<Substitution, Frozen<Lineups>>,
 }
 
+pub type Shots = Entries<Shot, Row>
+pub type Subs = Entries<Substitution, Frozen<Lineups>>
+
+// The substitution has the lineups that R8 gives, from those of the one before it.
+pub spec fn has_right_lineup(subs: Subs, index: Int, starters: Frozen<Lineups>) -> Bool {
+  entry = subs.entries().get(index) else return false
+  lineups = entry.value.state else return false
+  lineups.follow(state_ahead_of(subs.entries(), index) else starters, entry.value.play)
+    and lineups.is_legal()
+}
+
+pub spec fn has_right_lineups(subs: Subs, starters: Frozen<Lineups>) -> Bool {
+  every i in 0..subs.entries().size { has_right_lineup(subs, i, starters) }
+}
+
+// The row adds the shot to the score of the row before it, and has the lineups of the last
+// substitution in an earlier second.
+pub spec fn is_right_row(shots: Shots, index: Int, subs: Subs, starters: Frozen<Lineups>) -> Bool {
+  entry = shots.entries().get(index) else return false
+  row = entry.value.state else return false
+  before = state_ahead_of(shots.entries(), index)?.score else Score {}
+  row.time == entry.key.time
+    and row.shot == entry.value.play
+    and row.score.home == before.home + (if row.shot.team == :home { row.shot.points } else { 0 })
+    and row.score.away == before.away + (if row.shot.team == :away { row.shot.points } else { 0 })
+    and row.lineups == lineups_at(row.time, subs, starters)
+}
+
+pub spec fn lineups_at(time: GameTime, subs: Subs, starters: Frozen<Lineups>) -> Frozen<Lineups> {
+  state_below(subs.entries(), Place { time, id: "" }) else starters
+}
+
+pub spec fn has_right_rows(shots: Shots, subs: Subs, starters: Frozen<Lineups>) -> Bool {
+  every i in 0..shots.entries().size { is_right_row(shots, i, subs, starters) }
+}
+
+// The last `settle` left the book as a walk of all of it would have.
+pub spec fn Book.was_right(self) -> Bool {
+  @starters.is_legal()
+    and has_right_lineups(@subs.settled, @starters)
+    and has_right_rows(@shots.settled, @subs.settled, @starters)
+}
+
+// And nothing has been put or removed since.
+pub spec fn Book.is_right(self) -> Bool {
+  @was_right()
+    and identical(@shots.settled, @shots.entries)
+    and identical(@subs.settled, @subs.entries)
+}
+
 pub fn Book.new(take starters: Lineups) -> Book {
+  claim if (old starters).is_legal() { result.is_right() }
+  claim result.shots.entries.entries().is_empty() and result.subs.entries.entries().is_empty()
+
   Book { starters: Frozen.of(starters), shots: Timeline.new(), subs: Timeline.new() }
 }
 
@@ -24,23 +83,62 @@ fn start_of(time: GameTime) -> Place { Place { time, id: "" } }
 // Brings the rows up to date with the events that were put and removed. Returns the rows that are
 // new or different, in game order.
 pub fn Book.settle(edit self) -> List<(Place, Row)> {
+  proved require @was_right()
+  claim @is_right() and @starters == old @starters
+  claim has_same_events(@shots.entries.entries(), (old @shots).entries.entries())
+  claim has_same_events(@subs.entries.entries(), (old @subs).entries.entries())
+  claim lists_changes(result, (old @shots).entries.entries(), @shots.entries.entries())
+
   @settle_lineups()
-  @shots.settle((previous, place, shot) => Row {
+  spec marked = @shots
+  changes = @shots.settle((previous, place, shot) => Row {
     time: place.time,
     shot,
     score: (previous?.score else Score {}).after(shot),
     lineups: timeline.state_before(@subs.entries, start_of(place.time)) else @starters,
   })
+
+  proof rows_are_right(
+    marked,
+    @shots.entries,
+    (old @subs).settled,
+    @subs.entries,
+    @starters,
+    @shots.entries.entries().size,
+  )
+  changes
 }
 
 fn Book.settle_lineups(edit self) {
+  proved require @was_right()
+  claim identical(@starters, old @starters) and identical(@subs.settled, @subs.entries)
+  claim has_right_lineups(@subs.entries, @starters)
+  claim has_same_events(@subs.entries.entries(), (old @subs).entries.entries())
+  claim identical(@shots.entries, (old @shots).entries)
+    and identical(@shots.settled, (old @shots).settled)
+  claim notes_changes(@shots.unsettled, (old @subs).settled, @subs.entries)
+
   edited = @subs.unsettled.map(place => place.time)
   changed = @subs
     .settle((previous, _, sub) => Frozen.of((previous else @starters).after(sub)))
     .map(((place, _)) => place.time)
 
+  proof lineups_are_right(old @subs, @subs.entries, @starters, @subs.entries.entries().size)
+  prove every place: Place {
+    state_at(@subs.entries, place) == state_at((old @subs).settled, place)
+      or edited.has(place.time)
+      or changed.has(place.time)
+  }
+
   // Shots come before the substitutions of their second, so only later ones are affected.
-  for time in edited + changed {
+  times = edited + changed
+  for at, time in times {
+    invariant identical(@shots.entries, (old @shots).entries)
+      and identical(@shots.settled, (old @shots).settled)
+    invariant every done in times[..at] {
+      done == game.max_time or @shots.unsettled.has(Place { time: done + 1, id: "" })
+    }
+
     if GameTime.of(time + 1) is some(next) { @shots.unsettle(start_of(next)) }
   }
 }

@@ -14,8 +14,12 @@ pub type Joiner {
   pub readonly book: Book,
   log: GameLog,
 }
+  // The rows are always up to date with the events.
+  claim @book.is_right()
 
 pub fn Joiner.new(starters: Lineups, capacity: Capacity) -> Joiner {
+  proved require starters.is_legal()
+
   Joiner {
     watermark: buffer.before_game,
     waiting_shots: Buffer.new(capacity),
@@ -36,9 +40,10 @@ pub fn Joiner.has_room(self, feed: Feed) -> Bool {
 
 // Returns the log lines that the message decides. Its feed must have room.
 pub fn Joiner.handle(edit self, feed: Feed, take message: Message) -> Text {
+  var reached = @watermark
   match take message {
-    :tick(time) => @raise_watermark(time)
-    :end => if feed is :clock { @raise_watermark(buffer.after_game) }
+    :tick(time) => reached = time
+    :end => if feed is :clock { reached = buffer.after_game }
     :shot(change) => {
       withdrawn = apply(change, @watermark, edit @waiting_shots, edit @book.shots)
       if withdrawn is some(id) { @log.add_void(id) }
@@ -46,15 +51,25 @@ pub fn Joiner.handle(edit self, feed: Feed, take message: Message) -> Text {
     :sub(change) => _ = apply(change, @watermark, edit @waiting_subs, edit @book.subs)
   }
 
+  if reached > @watermark {
+    @watermark = reached
+    admit_due(reached, edit @waiting_shots, edit @book.shots)
+    admit_due(reached, edit @waiting_subs, edit @book.subs)
+  }
+
   for (place, row) in @book.settle() { @log.add_row(place.id, row) }
   @log.take_lines()
 }
 
-fn Joiner.raise_watermark(edit self, to: Watermark) {
-  if to <= @watermark { return }
-  @watermark = to
-  for shot in @waiting_shots.take_due(to) { @book.shots.put(shot) }
-  for sub in @waiting_subs.take_due(to) { @book.subs.put(sub) }
+// Moves one feed's events that are due into the book (R5).
+fn admit_due<Play: Copy + Equal, State>(
+  watermark: Watermark,
+  edit waiting: Buffer<Play>,
+  edit in_force: Timeline<Play, State>,
+) {
+  claim identical(in_force.settled, (old in_force).settled)
+
+  for event in waiting.take_due(watermark) { in_force.put(event) }
 }
 
 // Applies R5 and R6 to one feed's events. If an ID leaves the book, returns it.

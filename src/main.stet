@@ -27,6 +27,8 @@ fn load(path: Path) -> Scenario { scenario.parse(io.read(path)) }
 
 // Returns the exit code.
 fn play(take given: Scenario) -> u8 {
+  proved require given.starters.is_legal()
+
   Scenario { starters, capacity, policy, script } = take given
   var run = Run(Joiner(starters, capacity), policy)
 

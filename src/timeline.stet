@@ -89,6 +89,11 @@ pub fn Timeline.remove<Play: Equal, State>(edit self, id: Str) -> Bool {
 // Has the next `settle` walk from this place, because something that its step reads has changed.
 pub fn Timeline.unsettle<Play, State>(edit self, take place: Place) { @unsettled.push(place) }
 
+// Whether there's an entry at this place, and its state.
+pub spec fn state_at<Play, State>(entries: Entries<Play, State>, place: Place) -> (Bool, State?) {
+  if entries.value_of(place) is some(entry) { (true, entry.state) } else { (false, none) }
+}
+
 // The state of the last entry before this place, or none if there's no such entry.
 pub spec fn state_below<Play, State>(entries: [Listed<Play, State>], place: Place) -> State? {
   state_ahead_of(entries, sorted.count_below(entries, place))

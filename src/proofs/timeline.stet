@@ -51,3 +51,73 @@ proof fn new_entry_starts_walk<Play, State>(timeline: Timeline<Play, State>, ind
 
   finds_entries(timeline.entries)
 }
+
+// The entries that `count_below` counts end with the last one before the place.
+pub proof fn finds_last_below<Play, State>(entries: Entries<Play, State>, place: Place) {
+  spec all = entries.entries()
+  spec count = sorted.count_below(all, place)
+
+  require entries.is_valid()
+
+  claim if count > 0 {
+    all[count - 1].key < place
+      and identical(entries.value_of(all[count - 1].key), some(all[count - 1].value))
+  }
+
+  claim every other: Place {
+    if other < place and entries.value_of(other) is not none {
+      count > 0 and other <= all[count - 1].key
+    }
+  }
+
+  keys_ascend(entries)
+  finds_entries(entries)
+  counts_below(all, place)
+}
+
+// If two timelines are alike from `from` up to `to`, they reach `to` in the same state, or else
+// each in the state that it had at `from`.
+pub proof fn same_state_below<Play, State: Equal>(
+  a: Entries<Play, State>,
+  b: Entries<Play, State>,
+  from: Place,
+  to: Place,
+) {
+  require a.is_valid() and b.is_valid() and from <= to
+  require every place: Place {
+    if from <= place < to { state_at(a, place) == state_at(b, place) }
+  }
+
+  claim state_below(a.entries(), to) == state_below(b.entries(), to)
+    or (state_below(a.entries(), to) == state_below(a.entries(), from)
+      and state_below(b.entries(), to) == state_below(b.entries(), from))
+
+  finds_last_below(a, from)
+  finds_last_below(a, to)
+  finds_last_below(b, from)
+  finds_last_below(b, to)
+}
+
+// An entry at which no walk starts is as the last `settle` left it, and follows the same entry.
+pub proof fn is_as_settled<Play, State>(timeline: Timeline<Play, State>, index: Int) {
+  spec all = timeline.entries.entries()
+  spec settled = timeline.settled.entries()
+
+  require 0 <= index < all.size and (index == 0 or all[index - 1].value.state is not none)
+  require every start in timeline.unsettled { sorted.count_below(all, start) != index }
+
+  spec at = sorted.count_below(settled, all[index].key)
+  claim at < settled.size and identical(settled[at], all[index])
+  claim if index == 0 { at == 0 } else { at > 0 and identical(settled[at - 1], all[index - 1]) }
+
+  finds_entries(timeline.entries)
+  finds_entries(timeline.settled)
+  finds_last_below(timeline.entries, all[index].key)
+  finds_last_below(timeline.settled, all[index].key)
+  if at > 0 {
+    keys_ascend(timeline.entries)
+    counts_below(all, settled[at - 1].key)
+    prove index == 0 or all[index - 1].key <= settled[at - 1].key
+    prove index > 0 and all[index - 1].key == settled[at - 1].key
+  }
+}

@@ -1,0 +1,90 @@
+// Why a walk that stops early leaves the book as a whole walk would.
+part of book
+
+// The shots are to be walked from just after each place where the lineups have changed.
+spec fn notes_changes(starts: [Place], was: Subs, now: Subs) -> Bool {
+  every place: Place {
+    state_at(now, place) == state_at(was, place)
+      or place.time == game.max_time
+      or starts.has(Place { time: place.time + 1, id: "" })
+  }
+}
+
+proof fn lineups_are_right(
+  was: Timeline<Substitution, Frozen<Lineups>>,
+  now: Subs,
+  starters: Frozen<Lineups>,
+  count: Int,
+) {
+  require starters.is_legal() and has_right_lineups(was.settled, starters)
+  require has_same_events(now.entries(), was.entries.entries()) and 0 <= count <= now.entries().size
+  require every i, entry in now.entries() {
+    is_passed_over(now.entries(), was.entries.entries(), was.unsettled, i)
+      or (entry.value.state is some(lineups)
+        and lineups.follow(state_ahead_of(now.entries(), i) else starters, entry.value.play)
+        and (lineups.is_legal() or not (state_ahead_of(now.entries(), i) else starters).is_legal()))
+  }
+
+  claim every i in 0..count { has_right_lineup(now, i, starters) }
+
+  if count > 0 {
+    lineups_are_right(was, now, starters, count - 1)
+    if is_passed_over(now.entries(), was.entries.entries(), was.unsettled, count - 1) {
+      prove count == 1 or has_right_lineup(now, count - 2, starters)
+      timeline.is_as_settled(was, count - 1)
+      prove has_right_lineup(
+        was.settled,
+        sorted.count_below(was.settled.entries(), now.entries()[count - 1].key),
+        starters,
+      )
+    }
+  }
+}
+
+proof fn rows_are_right(
+  was: Timeline<Shot, Row>,
+  now: Shots,
+  old_subs: Subs,
+  subs: Subs,
+  starters: Frozen<Lineups>,
+  count: Int,
+) {
+  require old_subs.is_valid() and subs.is_valid() and notes_changes(was.unsettled, old_subs, subs)
+  require has_right_rows(was.settled, old_subs, starters)
+  require has_same_events(now.entries(), was.entries.entries()) and 0 <= count <= now.entries().size
+  require every i in 0..now.entries().size {
+    is_right_row(now, i, subs, starters)
+      or is_passed_over(now.entries(), was.entries.entries(), was.unsettled, i)
+  }
+
+  claim every i in 0..count { is_right_row(now, i, subs, starters) }
+
+  if count == 0 { return }
+  index = count - 1
+  rows_are_right(was, now, old_subs, subs, starters, index)
+  if is_right_row(now, index, subs, starters) { return }
+
+  // The walk passed over this row, so it's as it was, and so is the one before it.
+  all = was.entries.entries()
+  prove index == 0 or is_right_row(now, index - 1, subs, starters)
+  timeline.is_as_settled(was, index)
+  at = sorted.count_below(was.settled.entries(), all[index].key)
+  prove is_right_row(was.settled, at, old_subs, starters)
+  prove index == 0 or is_right_row(was.settled, at - 1, old_subs, starters)
+
+  // No lineups changed between the two, or a walk would have started here.
+  from = Place { time: if index == 0 { 0 } else { all[index - 1].key.time }, id: "" }
+  to = Place { time: all[index].key.time, id: "" }
+  timeline.keys_ascend(was.entries)
+  prove every place: Place {
+    if from <= place < to { state_at(subs, place) == state_at(old_subs, place) }
+  } by {
+    timeline.counts_below(all, Place { time: place.time + 1, id: "" })
+  }
+
+  timeline.same_state_below(subs, old_subs, from, to)
+  timeline.finds_last_below(subs, from)
+  timeline.finds_last_below(old_subs, from)
+  prove lineups_at(from.time, subs, starters) == lineups_at(from.time, old_subs, starters)
+  prove lineups_at(to.time, subs, starters) == lineups_at(to.time, old_subs, starters)
+}
