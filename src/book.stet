@@ -4,6 +4,7 @@ part proofs/book
 import sorted
 import ./game { Event, GameTime, Place, Score, Shot, Substitution }
 import ./lineup { Lineups }
+import ./rules
 import ./tally { BoxScore, Happening }
 import ./timeline {
   Entries, Listed, Timeline, has_same_events, is_passed_over, lists_changes, state_ahead_of,
@@ -144,21 +145,42 @@ fn Book.settle_lineups(edit self) {
 }
 
 fn Book.in_game_order(self) -> List<Happening> {
+  claim rules.shots_in(result) == @shots.listed_events()
+  claim rules.subs_in(result) == @subs.listed_events()
+  claim rules.is_in_game_order(result)
+
+  shots = @shots.events()
   subs = @subs.events()
   var happenings = List<Happening>(), next_sub = 0
-  for shot in @shots.events() {
+  for at, shot in take shots {
+    invariant is_merged(happenings, @shots.listed_events(), at, subs, next_sub)
+
     while subs.get(next_sub) is some(sub) and sub.place.time < shot.place.time {
+      invariant is_merged(happenings, @shots.listed_events(), at, subs, next_sub)
+
       happenings.push(:sub(sub))
       next_sub += 1
     }
 
-    happenings.push(:shot(shot.play))
+    happenings.push(:shot(shot))
   }
 
-  for sub in subs[next_sub..] { happenings.push(:sub(sub)) }
+  for at in next_sub..subs.size {
+    invariant is_merged(happenings, @shots.listed_events(), @shots.listed_events().size, subs, at)
+
+    happenings.push(:sub(subs[at]))
+  }
+
   happenings
 }
 
 pub fn Book.box_score(self) -> BoxScore {
+  proved require @is_right()
+
+  // It's what R8 and R12 give for the book's events.
+  claim result.skipped == rules.refused_ids(@starters.home, @starters.away, @subs.listed_events())
+  claim tally.follows_rules(result.home, @starters.home, :home, @in_game_order())
+  claim tally.follows_rules(result.away, @starters.away, :away, @in_game_order())
+
   tally.tally(@starters.home, @starters.away, @in_game_order())
 }

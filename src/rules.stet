@@ -30,6 +30,27 @@ pub spec fn refused_ids(home: [Text], away: [Text], subs: [Event<Substitution>])
     + if takes_effect(floor, last.play) { [] } else { [last.place.id] }
 }
 
+// Game order is by time, then shots before substitutions, then by ID.
+pub spec fn comes_before(earlier: Happening, later: Happening) -> Bool {
+  match (earlier, later) {
+    (:shot(a), :shot(b)) => a.place < b.place
+    (:shot(a), :sub(b)) => a.place.time <= b.place.time
+    (:sub(a), :shot(b)) => a.place.time < b.place.time
+    (:sub(a), :sub(b)) => a.place < b.place
+  }
+}
+
+pub spec fn is_in_game_order(game: [Happening]) -> Bool {
+  every j in 0..game.size {
+    every i in 0..j { comes_before(game[i], game[j]) }
+  }
+}
+
+pub spec fn shots_in(game: [Happening]) -> [Event<Shot>] {
+  last = game.last() else return []
+  shots_in(game[..game.size - 1]) + if last is :shot(shot) { [shot] } else { [] }
+}
+
 pub spec fn subs_in(game: [Happening]) -> [Event<Substitution>] {
   last = game.last() else return []
   subs_in(game[..game.size - 1]) + if last is :sub(sub) { [sub] } else { [] }
@@ -40,12 +61,13 @@ pub spec fn swing(team: Team, shot: Shot) -> Int {
   if shot.team == team { shot.points } else { -shot.points }
 }
 
+// What a shot adds to this player's own points.
+pub spec fn credit(team: Team, name: Text, shot: Shot) -> Int {
+  if shot.team == team and shot.player == name { shot.points } else { 0 }
+}
+
 pub spec fn points(team: Team, name: Text, game: [Happening]) -> Int {
-  game.sum(each => if each is :shot(shot) and shot.team == team and shot.player == name {
-    shot.points
-  } else {
-    0
-  })
+  game.sum(each => if each is :shot(shot) { credit(team, name, shot.play) } else { 0 })
 }
 
 pub spec fn plus_minus(starters: [Text], team: Team, name: Text, game: [Happening]) -> Int {
@@ -53,7 +75,7 @@ pub spec fn plus_minus(starters: [Text], team: Team, name: Text, game: [Happenin
   earlier = game[..game.size - 1]
   is_on_floor = floor_after(starters, team, subs_in(earlier)).has(name)
   plus_minus(starters, team, name, earlier)
-    + if last is :shot(shot) and is_on_floor { swing(team, shot) } else { 0 }
+    + if last is :shot(shot) and is_on_floor { swing(team, shot.play) } else { 0 }
 }
 
 // The summary lists every starter, every shooter and everyone who was brought in.
@@ -61,7 +83,7 @@ pub spec fn is_listed(starters: [Text], team: Team, name: Text, game: [Happening
   last = game.last() else return starters.has(name)
   earlier = game[..game.size - 1]
   is_listed(starters, team, name, earlier) or match last {
-    :shot(shot) => shot.team == team and shot.player == name
+    :shot(shot) => shot.play.team == team and shot.play.player == name
     :sub(sub) => sub.play.team == team
       and sub.play.entering == name
       and takes_effect(floor_after(starters, team, subs_in(earlier)), sub.play)

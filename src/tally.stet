@@ -4,7 +4,7 @@ import ./lineup { Verdict, is_distinct }
 import ./rules
 
 // An event of either feed.
-pub type Happening = shot(Shot) | sub(Event<Substitution>)
+pub type Happening = shot(Event<Shot>) | sub(Event<Substitution>)
 
 pub data Figures { points: Int = 0, plus_minus: Int = 0 }
 
@@ -19,7 +19,7 @@ pub data BoxScore {
 }
 
 pub spec fn points_for(team: Team, happening: Happening) -> Int {
-  if happening is :shot(shot) and shot.team == team { shot.points } else { 0 }
+  if happening is :shot(shot) and shot.play.team == team { shot.play.points } else { 0 }
 }
 
 pub spec fn total_points(players: Players) -> Int { players.values().sum(each => each.points) }
@@ -28,11 +28,11 @@ pub spec fn total_plus_minus(players: Players) -> Int {
   players.values().sum(each => each.plus_minus)
 }
 
-spec fn points_of(players: Players, name: Text) -> Int {
+pub spec fn points_of(players: Players, name: Text) -> Int {
   if players.get(name) is some(figures) { figures.points } else { 0 }
 }
 
-spec fn plus_minus_of(players: Players, name: Text) -> Int {
+pub spec fn plus_minus_of(players: Players, name: Text) -> Int {
   if players.get(name) is some(figures) { figures.plus_minus } else { 0 }
 }
 
@@ -187,7 +187,8 @@ pub fn tally(home_starters: [Text], away_starters: [Text], game: [Happening]) ->
     }
 
     match happening {
-      :shot(shot) => {
+      :shot(event) => {
+        shot = event.play
         score = score.after(shot)
         match shot.team {
           :home => home.add_points(shot.player, shot.points)

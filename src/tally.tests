@@ -1,7 +1,7 @@
 import ./game { Place, Points }
 
 fn shot(team: Team, player: Text, points: Points) -> Happening {
-  :shot(Shot { team, player, points })
+  :shot(Event { place: Place { time: 0, id: "s" }, play: Shot { team, player, points } })
 }
 
 fn sub(id: Text, team: Team, leaving: Text, entering: Text) -> Happening {

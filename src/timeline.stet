@@ -319,11 +319,12 @@ fn store<Play: Equal, State: Copy + Equal>(
   }
 }
 
+pub spec fn Timeline.listed_events<Play, State>(self) -> [Event<Play>] {
+  @entries.entries().map(entry => Event { place: entry.key, play: entry.value.play })
+}
+
 pub fn Timeline.events<Play: Copy + Equal + Owned, State>(self) -> List<Event<Play>> {
-  claim is_in_order(result) and result.size == @entries.entries().size
-  claim every i, entry in @entries.entries() {
-    result[i].place == entry.key and result[i].play == entry.value.play
-  }
+  claim is_in_order(result) and result == @listed_events()
 
   spec all = @entries.entries()
   proof keys_ascend(@entries)

@@ -88,3 +88,22 @@ proof fn rows_are_right(
   prove lineups_at(from.time, subs, starters) == lineups_at(from.time, old_subs, starters)
   prove lineups_at(to.time, subs, starters) == lineups_at(to.time, old_subs, starters)
 }
+
+// `game` has the first shots and substitutions in game order, and the next of each comes later.
+spec fn is_merged(
+  game: [Happening],
+  shots: [Event<Shot>],
+  next_shot: Int,
+  subs: [Event<Substitution>],
+  next_sub: Int,
+) -> Bool {
+  0 <= next_shot <= shots.size
+    and 0 <= next_sub <= subs.size
+    and rules.shots_in(game) == shots[..next_shot]
+    and rules.subs_in(game) == subs[..next_sub]
+    and rules.is_in_game_order(game)
+    and every done in game {
+      (next_shot == shots.size or rules.comes_before(done, :shot(shots[next_shot])))
+        and (next_sub == subs.size or rules.comes_before(done, :sub(subs[next_sub])))
+    }
+}
