@@ -1,8 +1,8 @@
 // The events in force, and the row that each shot has (R4, R8).
-part proofs/book
+part proofs/book, proofs/agreement
 
 import sorted
-import ./game { Event, GameTime, Place, Score, Shot, Substitution }
+import ./game { Event, GameTime, Place, Score, Shot, Substitution, Team }
 import ./lineup { Lineups }
 import ./rules
 import ./tally { BoxScore, Happening }
@@ -69,6 +69,51 @@ pub spec fn Book.is_right(self) -> Bool {
   @was_right()
     and identical(@shots.settled, @shots.entries)
     and identical(@subs.settled, @subs.entries)
+}
+
+// The row is what a walk of the whole book gives this shot (R8).
+pub spec fn Book.has_true_row(self, index: Int) -> Bool {
+  shots = @shots.listed_events()
+  shot = shots.get(index) else return false
+  row = @shots.entries.entries()[index].value.state else return false
+  row.time == shot.place.time
+    and row.shot == shot.play
+    and row.score.home == rules.score(:home, shots[..index + 1])
+    and row.score.away == rules.score(:away, shots[..index + 1])
+    and row.lineups.is_legal()
+    and every team: Team {
+      every name: Text {
+        row.lineups.of(team).has(name)
+          == rules.floor_at(@starters.of(team), team, @subs.listed_events(), row.time).has(name)
+      }
+    }
+}
+
+pub proof fn rows_are_true(book: Book) {
+  require book.is_right()
+  claim every i in 0..book.shots.entries.entries().size { book.has_true_row(i) }
+
+  prove every i in 0..book.shots.entries.entries().size { book.has_true_row(i) } by {
+    row_is_true(book, i)
+  }
+}
+
+// What a reader gets by adding up the rows.
+pub spec fn Book.points_in_rows(self, team: Team, name: Text) -> Int {
+  @shots.entries.entries().sum(entry => if entry.value.state is some(row) {
+    rules.credit(team, name, row.shot)
+  } else {
+    0
+  })
+}
+
+pub spec fn Book.plus_minus_in_rows(self, team: Team, name: Text) -> Int {
+  @shots.entries.entries()
+    .sum(entry => if entry.value.state is some(row) and row.lineups.of(team).has(name) {
+      rules.swing(team, row.shot)
+    } else {
+      0
+    })
 }
 
 pub fn Book.new(take starters: Lineups) -> Book {
@@ -182,5 +227,30 @@ pub fn Book.box_score(self) -> BoxScore {
   claim tally.follows_rules(result.home, @starters.home, :home, @in_game_order())
   claim tally.follows_rules(result.away, @starters.away, :away, @in_game_order())
 
-  tally.tally(@starters.home, @starters.away, @in_game_order())
+  // It agrees with the rows, though they come from another walk.
+  claim result.score == (@shots.entries.entries().last()?.value.state?.score else Score {})
+  claim every name: Text {
+    tally.points_of(result.home, name) == @points_in_rows(:home, name)
+      and tally.points_of(result.away, name) == @points_in_rows(:away, name)
+      and tally.plus_minus_of(result.home, name) == @plus_minus_in_rows(:home, name)
+      and tally.plus_minus_of(result.away, name) == @plus_minus_in_rows(:away, name)
+  }
+
+  happenings = @in_game_order()
+  proof rows_are_true(self)
+  proof totals_are_of_shots(happenings, :home, "")
+  proof totals_are_of_shots(happenings, :away, "")
+  prove every name: Text {
+    rules.points(:home, name, happenings) == @points_in_rows(:home, name)
+      and rules.points(:away, name, happenings) == @points_in_rows(:away, name)
+      and rules.plus_minus(@starters.home, :home, name, happenings)
+        == @plus_minus_in_rows(:home, name)
+      and rules.plus_minus(@starters.away, :away, name, happenings)
+        == @plus_minus_in_rows(:away, name)
+  } by {
+    rows_add_up(self, happenings, :home, name)
+    rows_add_up(self, happenings, :away, name)
+  }
+
+  tally.tally(@starters.home, @starters.away, happenings)
 }

@@ -17,6 +17,20 @@ pub spec fn floor_after(starters: [Text], team: Team, subs: [Event<Substitution>
   floor.map(name => if name == last.play.leaving { last.play.entering } else { name })
 }
 
+// Who is on the floor for a shot at this time. It comes before the substitutions of its second.
+pub spec fn floor_at(
+  starters: [Text],
+  team: Team,
+  subs: [Event<Substitution>],
+  time: Int,
+) -> [Text] {
+  floor_after(starters, team, subs.filter(sub => sub.place.time < time))
+}
+
+pub spec fn score(team: Team, shots: [Event<Shot>]) -> Int {
+  shots.sum(shot => if shot.play.team == team { shot.play.points } else { 0 })
+}
+
 // The IDs of the substitutions that are refused, in order.
 pub spec fn refused_ids(home: [Text], away: [Text], subs: [Event<Substitution>]) -> [Text] {
   last = subs.last() else return []

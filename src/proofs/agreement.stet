@@ -1,0 +1,132 @@
+// Why the rows are what the rules give, and add up to the box score.
+part of book
+
+proof fn lineups_are_true(book: Book, count: Int, team: Team) {
+  spec subs = book.subs.listed_events()
+
+  require book.is_right() and 0 <= count <= subs.size
+
+  spec lineups = state_ahead_of(book.subs.entries.entries(), count) else book.starters
+  claim lineups.is_legal()
+  claim every name: Text {
+    lineups.of(team).has(name)
+      == rules.floor_after(book.starters.of(team), team, subs[..count]).has(name)
+  }
+
+  if count > 0 {
+    lineups_are_true(book, count - 1, team)
+    prove has_right_lineup(book.subs.entries, count - 1, book.starters)
+    prove subs[..count][..count - 1] == subs[..count - 1]
+  }
+}
+
+proof fn scores_are_true(book: Book, count: Int) {
+  spec shots = book.shots.listed_events()
+
+  require book.is_right() and 0 <= count <= shots.size
+
+  spec score = state_ahead_of(book.shots.entries.entries(), count)?.score else Score {}
+  claim score.home == rules.score(:home, shots[..count])
+    and score.away == rules.score(:away, shots[..count])
+
+  if count > 0 {
+    scores_are_true(book, count - 1)
+    prove is_right_row(book.shots.entries, count - 1, book.subs.entries, book.starters)
+  }
+}
+
+proof fn earlier_subs_come_first(subs: [Event<Substitution>], time: Int, count: Int) {
+  require 0 <= count <= subs.size
+    and every i, sub in subs { (i < count) == (sub.place.time < time) }
+  claim subs.filter(sub => sub.place.time < time) == subs[..count]
+}
+
+proof fn row_is_true(book: Book, index: Int) {
+  require book.is_right() and 0 <= index < book.shots.entries.entries().size
+  claim book.has_true_row(index)
+
+  prove is_right_row(book.shots.entries, index, book.subs.entries, book.starters)
+
+  scores_are_true(book, index + 1)
+  start = Place { time: book.shots.entries.entries()[index].key.time, id: "" }
+  count = sorted.count_below(book.subs.entries.entries(), start)
+  timeline.keys_ascend(book.subs.entries)
+  timeline.counts_below(book.subs.entries.entries(), start)
+  earlier_subs_come_first(book.subs.listed_events(), start.time, count)
+  lineups_are_true(book, count, :home)
+  lineups_are_true(book, count, :away)
+}
+
+proof fn totals_are_of_shots(happenings: [Happening], team: Team, name: Text) {
+  spec shots = rules.shots_in(happenings)
+  claim happenings.sum(happening => tally.points_for(team, happening)) == rules.score(team, shots)
+  claim rules.points(team, name, happenings)
+    == shots.sum(shot => rules.credit(team, name, shot.play))
+
+  if happenings.size > 0 {
+    totals_are_of_shots(happenings[..happenings.size - 1], team, name)
+  }
+}
+
+// In game order, the substitutions before a shot are those of earlier seconds.
+proof fn subs_before_shot(happenings: [Happening], at: Int, time: Int, count: Int) {
+  require rules.is_in_game_order(happenings)
+    and 0 <= at < happenings.size
+    and 0 <= count <= happenings.size
+  require happenings[at] is :shot(shot) and shot.place.time == time
+  claim rules.subs_in(happenings[..count]).filter(sub => sub.place.time < time)
+    == rules.subs_in(happenings[..min(at, count)])
+
+  if count > 0 {
+    subs_before_shot(happenings, at, time, count - 1)
+    prove happenings[..count][..count - 1] == happenings[..count - 1]
+  }
+}
+
+spec fn swing_on_floor(
+  starters: [Text],
+  team: Team,
+  name: Text,
+  subs: [Event<Substitution>],
+  shot: Event<Shot>,
+) -> Int {
+  if rules.floor_at(starters, team, subs, shot.place.time).has(name) {
+    rules.swing(team, shot.play)
+  } else {
+    0
+  }
+}
+
+proof fn plus_minus_is_of_shots(
+  starters: [Text],
+  team: Team,
+  name: Text,
+  happenings: [Happening],
+  count: Int,
+) {
+  require rules.is_in_game_order(happenings) and 0 <= count <= happenings.size
+  claim rules.plus_minus(starters, team, name, happenings[..count])
+    == rules.shots_in(happenings[..count])
+      .sum(shot => swing_on_floor(starters, team, name, rules.subs_in(happenings), shot))
+
+  if count > 0 {
+    plus_minus_is_of_shots(starters, team, name, happenings, count - 1)
+    prove happenings[..count][..count - 1] == happenings[..count - 1]
+    if happenings[count - 1] is :shot(shot) {
+      subs_before_shot(happenings, count - 1, shot.place.time, happenings.size)
+    }
+  }
+}
+
+proof fn rows_add_up(book: Book, happenings: [Happening], team: Team, name: Text) {
+  require book.is_right() and rules.is_in_game_order(happenings)
+  require rules.shots_in(happenings) == book.shots.listed_events()
+  require rules.subs_in(happenings) == book.subs.listed_events()
+  claim rules.points(team, name, happenings) == book.points_in_rows(team, name)
+  claim rules.plus_minus(book.starters.of(team), team, name, happenings)
+    == book.plus_minus_in_rows(team, name)
+
+  rows_are_true(book)
+  totals_are_of_shots(happenings, team, name)
+  plus_minus_is_of_shots(book.starters.of(team), team, name, happenings, happenings.size)
+}
