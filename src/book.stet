@@ -118,6 +118,7 @@ pub spec fn Book.plus_minus_in_rows(self, team: Team, name: Text) -> Int {
 
 pub fn Book.new(take starters: Lineups) -> Book {
   claim if (old starters).is_legal() { result.is_right() }
+  claim result.starters.value == old starters
   claim result.shots.entries.entries().is_empty() and result.subs.entries.entries().is_empty()
 
   Book { starters: Frozen.of(starters), shots: Timeline.new(), subs: Timeline.new() }
@@ -131,8 +132,11 @@ fn start_of(time: GameTime) -> Place { Place { time, id: "" } }
 pub fn Book.settle(edit self) -> List<(Place, Row)> {
   proved require @was_right()
   claim @is_right() and @starters == old @starters
-  claim has_same_events(@shots.entries.entries(), (old @shots).entries.entries())
-  claim has_same_events(@subs.entries.entries(), (old @subs).entries.entries())
+  claim every place: Place {
+    @shots.play_at(place) == (old @shots).play_at(place)
+      and @subs.play_at(place) == (old @subs).play_at(place)
+  }
+
   claim lists_changes(result, (old @shots).entries.entries(), @shots.entries.entries())
 
   @settle_lineups()
@@ -144,6 +148,8 @@ pub fn Book.settle(edit self) -> List<(Place, Row)> {
     lineups: timeline.state_before(@subs.entries, start_of(place.time)) else @starters,
   })
 
+  proof timeline.keeps_plays(@shots, old @shots)
+  proof timeline.keeps_plays(@subs, old @subs)
   proof rows_are_right(
     marked,
     @shots.entries,

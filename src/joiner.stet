@@ -2,13 +2,13 @@
 import ./book { Book }
 import ./buffer { Buffer, Capacity, Watermark }
 import ./feeds { Change, Feed, Message }
-import ./game { Shot, Substitution }
+import ./game { Event, Place, Shot, Substitution }
 import ./lineup { Lineups }
 import ./log { GameLog }
 import ./timeline { Timeline }
 
 pub type Joiner {
-  watermark: Watermark,
+  pub readonly watermark: Watermark,
   pub readonly waiting_shots: Buffer<Shot>,
   pub readonly waiting_subs: Buffer<Substitution>,
   pub readonly book: Book,
@@ -17,8 +17,73 @@ pub type Joiner {
   // The rows are always up to date with the events.
   claim @book.is_right()
 
+  // Nothing is in the book before the clock reaches it, and nothing waits after that.
+  claim is_split_at(@watermark, @waiting_shots, @book.shots)
+  claim is_split_at(@watermark, @waiting_subs, @book.subs)
+
+  // The watermark never falls, and the settings never change.
+  claim every method {
+    @watermark >= old @watermark and @book.starters == old @book.starters
+  }
+  claim every method {
+    @waiting_shots.capacity == old @waiting_shots.capacity
+      and @waiting_subs.capacity == old @waiting_subs.capacity
+  }
+
+pub spec fn is_split_at<Play, State>(
+  watermark: Int,
+  waiting: Buffer<Play>,
+  in_force: Timeline<Play, State>,
+) -> Bool {
+  (every event in waiting.events { event.place.time > watermark })
+    and every place: Place { in_force.play_at(place) is none or place.time <= watermark }
+}
+
+// R5 and R6, for a put or a void.
+pub spec fn is_applied<Play: Equal, State>(
+  change: Change<Play>,
+  watermark: Int,
+  waited: Buffer<Play>,
+  was_in_force: Timeline<Play, State>,
+  waiting: Buffer<Play>,
+  in_force: Timeline<Play, State>,
+) -> Bool {
+  every event: Event<Play> {
+    match change {
+      :put(given) if given.place.id == event.place.id => if given.place.time <= watermark {
+        not waiting.events.has(event) and in_force.has(event) == (event == given)
+      } else {
+        waiting.events.has(event) == (event == given)
+          and in_force.has(event) == was_in_force.has(event)
+      }
+      :void(id) if id == event.place.id => not waiting.events.has(event) and not in_force.has(event)
+      else => waiting.events.has(event) == waited.events.has(event)
+        and in_force.has(event) == was_in_force.has(event)
+    }
+  }
+}
+
+// R5, for any other message: each event that's due enters the book, in place of any with its ID.
+pub spec fn is_admitted<Play: Equal, State>(
+  watermark: Int,
+  waited: Buffer<Play>,
+  was_in_force: Timeline<Play, State>,
+  waiting: Buffer<Play>,
+  in_force: Timeline<Play, State>,
+) -> Bool {
+  due = waited.events.filter(event => event.place.time <= watermark)
+  waiting.events == waited.events.filter(event => event.place.time > watermark)
+    and every event: Event<Play> {
+      in_force.has(event)
+        == (due.has(event)
+          or (was_in_force.has(event) and every other in due { other.place.id != event.place.id }))
+    }
+}
+
 pub fn Joiner.new(starters: Lineups, capacity: Capacity) -> Joiner {
   proved require starters.is_legal()
+  claim result.watermark < 0 and result.book.starters.value == starters
+  claim result.waiting_shots.capacity == capacity and result.waiting_subs.capacity == capacity
 
   Joiner {
     watermark: buffer.before_game,
@@ -40,6 +105,25 @@ pub fn Joiner.has_room(self, feed: Feed) -> Bool {
 
 // Returns the log lines that the message decides. Its feed must have room.
 pub fn Joiner.handle(edit self, feed: Feed, take message: Message) -> Text {
+  // R3
+  claim match old message {
+    :tick(time) => @watermark == max(old @watermark, time)
+    :end if feed is :clock => @watermark > game.max_time
+    else => @watermark == old @watermark
+  }
+
+  claim if old message is :shot(change) {
+    is_applied(change, @watermark, old @waiting_shots, old @book.shots, @waiting_shots, @book.shots)
+  } else {
+    is_admitted(@watermark, old @waiting_shots, old @book.shots, @waiting_shots, @book.shots)
+  }
+
+  claim if old message is :sub(change) {
+    is_applied(change, @watermark, old @waiting_subs, old @book.subs, @waiting_subs, @book.subs)
+  } else {
+    is_admitted(@watermark, old @waiting_subs, old @book.subs, @waiting_subs, @book.subs)
+  }
+
   var reached = @watermark
   match take message {
     :tick(time) => reached = time
@@ -68,8 +152,36 @@ fn admit_due<Play: Copy + Equal, State>(
   edit in_force: Timeline<Play, State>,
 ) {
   claim identical(in_force.settled, (old in_force).settled)
+    and waiting.capacity == old waiting.capacity
+  claim is_admitted(watermark, old waiting, old in_force, waiting, in_force)
+  claim if (every place: Place {
+    (old in_force).play_at(place) is none or place.time <= watermark
+  }) {
+    is_split_at(watermark, waiting, in_force)
+  }
 
-  for event in waiting.take_due(watermark) { in_force.put(event) }
+  spec due = waiting.events.filter(event => event.place.time <= watermark)
+  prove every j in 0..due.size {
+    every i in 0..j { due[i].place.id != due[j].place.id }
+  }
+
+  for at, event in waiting.take_due(watermark) {
+    invariant identical(in_force.settled, (old in_force).settled)
+    invariant every place: Place {
+      in_force.play_at(place) is none
+        or place.time <= watermark
+        or (old in_force).play_at(place) is not none
+    }
+
+    invariant every each: Event<Play> {
+      in_force.has(each)
+        == (due[..at].has(each)
+          or ((old in_force).has(each)
+            and every other in due[..at] { other.place.id != each.place.id }))
+    }
+
+    in_force.put(event)
+  }
 }
 
 // Applies R5 and R6 to one feed's events. If an ID leaves the book, returns it.
@@ -79,6 +191,13 @@ fn apply<Play: Equal, State>(
   edit waiting: Buffer<Play>,
   edit in_force: Timeline<Play, State>,
 ) -> Text? {
+  claim identical(in_force.settled, (old in_force).settled)
+    and waiting.capacity == old waiting.capacity
+  claim is_applied(old change, watermark, old waiting, old in_force, waiting, in_force)
+  claim if is_split_at(watermark, old waiting, old in_force) {
+    is_split_at(watermark, waiting, in_force)
+  }
+
   match take change {
     :put(event) => {
       waiting.discard(event.place.id)

@@ -43,6 +43,10 @@ pub spec fn Timeline.play_at<Play, State>(self, place: Place) -> Play? {
   if @entries.value_of(place) is some(entry) { some(entry.play) } else { none }
 }
 
+pub spec fn Timeline.has<Play: Equal, State>(self, event: Event<Play>) -> Bool {
+  @play_at(event.place) == event.play
+}
+
 pub fn Timeline.new<Play, State>() -> Timeline<Play, State> {
   claim result.entries.entries().is_empty()
     and result.unsettled.is_empty()

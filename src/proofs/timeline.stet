@@ -121,3 +121,14 @@ pub proof fn is_as_settled<Play, State>(timeline: Timeline<Play, State>, index: 
     prove index > 0 and all[index - 1].key == settled[at - 1].key
   }
 }
+
+pub proof fn keeps_plays<Play: Equal, State>(
+  now: Timeline<Play, State>,
+  was: Timeline<Play, State>,
+) {
+  require has_same_events(now.entries.entries(), was.entries.entries())
+  claim every place: Place { now.play_at(place) == was.play_at(place) }
+
+  finds_entries(now.entries)
+  finds_entries(was.entries)
+}
