@@ -59,7 +59,8 @@ fn position<Play>(events: [Event<Play>], place: Place) -> Size {
 }
 
 pub fn Buffer.hold<Play: Equal>(edit self, take event: Event<Play>) {
-  require @has_room() and not @times.has(event.place.id)
+  proved require @has_room()
+  proved require every other in @events { other.place.id != event.place.id }
   claim @capacity == old @capacity and @events.size == (old @events).size + 1
   claim every other: Event<Play> {
     @events.has(other) == ((old @events).has(other) or other == old event)

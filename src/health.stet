@@ -10,7 +10,7 @@ pub type State = live | ended | down
 pub type Health {
   pub readonly state: State = :live,
   pub readonly failures: Int = 0,
-  failures_in_a_row: Int = 0,
+  pub readonly failures_in_a_row: Int = 0,
 }
 
 pub fn Health.new() -> Health { Health {} }

@@ -96,6 +96,12 @@ pub fn Joiner.new(starters: Lineups, capacity: Capacity) -> Joiner {
 
 // Whether this feed may be called (R7).
 pub fn Joiner.has_room(self, feed: Feed) -> Bool {
+  claim result == match feed {
+    :clock => true
+    :shot => @waiting_shots.events.size < @waiting_shots.capacity
+    :sub => @waiting_subs.events.size < @waiting_subs.capacity
+  }
+
   match feed {
     :clock => true
     :shot => @waiting_shots.has_room()
@@ -103,8 +109,15 @@ pub fn Joiner.has_room(self, feed: Feed) -> Bool {
   }
 }
 
-// Returns the log lines that the message decides. Its feed must have room.
+// Returns the log lines that the message decides.
 pub fn Joiner.handle(edit self, feed: Feed, take message: Message) -> Text {
+  proved require feed.can_send(message) and @has_room(feed)
+
+  // No feed takes up another's room.
+  claim every other: Feed {
+    if other != feed and (old self).has_room(other) { @has_room(other) }
+  }
+
   // R3
   claim match old message {
     :tick(time) => @watermark == max(old @watermark, time)
@@ -191,6 +204,7 @@ fn apply<Play: Equal, State>(
   edit waiting: Buffer<Play>,
   edit in_force: Timeline<Play, State>,
 ) -> Text? {
+  proved require waiting.has_room()
   claim identical(in_force.settled, (old in_force).settled)
     and waiting.capacity == old waiting.capacity
   claim is_applied(old change, watermark, old waiting, old in_force, waiting, in_force)
