@@ -148,8 +148,6 @@ pub fn Book.settle(edit self) -> List<(Place, Row)> {
     lineups: timeline.state_before(@subs.entries, start_of(place.time)) else @starters,
   })
 
-  proof timeline.keeps_plays(@shots, old @shots)
-  proof timeline.keeps_plays(@subs, old @subs)
   proof rows_are_right(
     marked,
     @shots.entries,

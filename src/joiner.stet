@@ -179,7 +179,6 @@ fn admit_due<Play: Copy + Equal, State>(
   }
 
   for at, event in waiting.take_due(watermark) {
-    invariant identical(in_force.settled, (old in_force).settled)
     invariant every place: Place {
       in_force.play_at(place) is none
         or place.time <= watermark

@@ -48,14 +48,6 @@ pub spec fn Run.may_call(self, feed: Feed) -> Bool {
 pub proof fn is_never_stuck(run: Run) {
   require not run.is_over()
   claim run.may_call(:clock) or run.may_call(:shot) or run.may_call(:sub)
-
-  prove if run.joiner.waiting_shots.events.first() is some(event) {
-    event.place.time > run.joiner.watermark
-  }
-
-  prove if run.joiner.waiting_subs.events.first() is some(event) {
-    event.place.time > run.joiner.watermark
-  }
 }
 
 pub fn Run.new(take joiner: Joiner, policy: Policy) -> Run {

@@ -13,11 +13,7 @@ proof fn lineups_are_true(book: Book, count: Int, team: Team) {
       == rules.floor_after(book.starters.of(team), team, subs[..count]).has(name)
   }
 
-  if count > 0 {
-    lineups_are_true(book, count - 1, team)
-    prove has_right_lineup(book.subs.entries, count - 1, book.starters)
-    prove subs[..count][..count - 1] == subs[..count - 1]
-  }
+  if count > 0 { lineups_are_true(book, count - 1, team) }
 }
 
 proof fn scores_are_true(book: Book, count: Int) {
@@ -29,10 +25,7 @@ proof fn scores_are_true(book: Book, count: Int) {
   claim score.home == rules.score(:home, shots[..count])
     and score.away == rules.score(:away, shots[..count])
 
-  if count > 0 {
-    scores_are_true(book, count - 1)
-    prove is_right_row(book.shots.entries, count - 1, book.subs.entries, book.starters)
-  }
+  if count > 0 { scores_are_true(book, count - 1) }
 }
 
 proof fn earlier_subs_come_first(subs: [Event<Substitution>], time: Int, count: Int) {
@@ -77,10 +70,7 @@ proof fn subs_before_shot(happenings: [Happening], at: Int, time: Int, count: In
   claim rules.subs_in(happenings[..count]).filter(sub => sub.place.time < time)
     == rules.subs_in(happenings[..min(at, count)])
 
-  if count > 0 {
-    subs_before_shot(happenings, at, time, count - 1)
-    prove happenings[..count][..count - 1] == happenings[..count - 1]
-  }
+  if count > 0 { subs_before_shot(happenings, at, time, count - 1) }
 }
 
 spec fn swing_on_floor(
@@ -111,7 +101,6 @@ proof fn plus_minus_is_of_shots(
 
   if count > 0 {
     plus_minus_is_of_shots(starters, team, name, happenings, count - 1)
-    prove happenings[..count][..count - 1] == happenings[..count - 1]
     if happenings[count - 1] is :shot(shot) {
       subs_before_shot(happenings, count - 1, shot.place.time, happenings.size)
     }

@@ -30,13 +30,7 @@ proof fn lineups_are_right(
   if count > 0 {
     lineups_are_right(was, now, starters, count - 1)
     if is_passed_over(now.entries(), was.entries.entries(), was.unsettled, count - 1) {
-      prove count == 1 or has_right_lineup(now, count - 2, starters)
       timeline.is_as_settled(was, count - 1)
-      prove has_right_lineup(
-        was.settled,
-        sorted.count_below(was.settled.entries(), now.entries()[count - 1].key),
-        starters,
-      )
     }
   }
 }

@@ -71,7 +71,6 @@ pub proof fn finds_last_below<Play, State>(entries: Entries<Play, State>, place:
   }
 
   keys_ascend(entries)
-  finds_entries(entries)
   counts_below(all, place)
 }
 
@@ -112,23 +111,9 @@ pub proof fn is_as_settled<Play, State>(timeline: Timeline<Play, State>, index: 
 
   finds_entries(timeline.entries)
   finds_entries(timeline.settled)
-  finds_last_below(timeline.entries, all[index].key)
   finds_last_below(timeline.settled, all[index].key)
   if at > 0 {
     keys_ascend(timeline.entries)
     counts_below(all, settled[at - 1].key)
-    prove index == 0 or all[index - 1].key <= settled[at - 1].key
-    prove index > 0 and all[index - 1].key == settled[at - 1].key
   }
-}
-
-pub proof fn keeps_plays<Play: Equal, State>(
-  now: Timeline<Play, State>,
-  was: Timeline<Play, State>,
-) {
-  require has_same_events(now.entries.entries(), was.entries.entries())
-  claim every place: Place { now.play_at(place) == was.play_at(place) }
-
-  finds_entries(now.entries)
-  finds_entries(was.entries)
 }
