@@ -18,6 +18,9 @@
 5. A full buffer pauses its feed and drops nothing, so the speed of the feeds never changes the
    summary (P5).
 6. A silent feed never holds up another, and when the run ends I get my summary at once (P6).
+7. The summary tells the same game as the log: if I add up the rows, I get its score and each
+   player's figures (R8, R12).
+8. Full buffers never leave a run with no feed to call (R7).
 
 ## Other rules that a user would notice
 - An argument that starts with `-`, even `--help`, is the path of a file.

@@ -30,27 +30,50 @@ This prints the shot after 400 ms, and its revision and the summary after 800 ms
     FEED sub ended 0
 
 ## What's proved
-- **P1, `buffer.release`:** each waiting event is either released or kept, and is released exactly
-  when its T is at or below the watermark. What the watermark is, and what happens to the events
-  afterward, is only tested.
-- **P2, `lineup.substitute`:** a substitution is allowed exactly when OUT is on the floor and IN
-  isn't, and then IN takes OUT's place. A refusal changes nothing. The lineup keeps its size, and
-  its names stay distinct. Giving it the right team's lineup is only tested.
-- **P3, `tally.tally`:** a team's score is the sum of its shots' points and of its players' points,
-  and all plus-minus values sum to 0. Each player's own figures, the game order, and the running
-  scores in the log are only tested.
+The proofs cover what happens to a message once the joiner has it, up to the rows and the figures.
+They stop before those are written as text. They're about calls that return, so they don't rule out
+a panic or a hang, and they assume that a score fits in 64 bits.
 
-## What's tested, or checked at run time
-- Every log line is compared with a plain model of the spec, on generated messages.
-- **P4 and P5** are tested against that model over whole runs, with generated delays, failures and
-  capacities, and in varied orders of the tasks. A buffer's limit is also checked at run time.
+- **Waiting (P1, R3 to R6), in `buffer` and `joiner`.** Each waiting event is either released or
+  kept, and is released exactly when its T is at or below the watermark. The watermark follows the
+  clock's ticks and its end, and never falls. Nothing above it is in the book, and nothing at or
+  below it still waits. Each message changes just the events that R5 and R6 say. An ID has at most
+  one event in its feed's buffer and one in the book, and a buffer is in order of T and then ID.
+- **Room (P5's limit, R7), in `run`.** A buffer never holds more than its capacity. A feed is given
+  a turn to call only while it's live and has room, and a run that isn't over always has such a
+  feed. This rests on a check at run time, that each answer comes from a feed that has a turn, and
+  is of that feed's kind.
+- **Substitutions (P2), in `lineup`.** One is allowed exactly when OUT is on the floor for its team
+  and IN isn't, and then IN takes OUT's place. A refusal changes nothing. The two lineups are always
+  of one size, and sorted, with no name twice.
+- **The rows (R8), in `timeline` and `book`.** After each message, every shot's row has the score
+  and the lineups that a walk of the whole book would give it, though only a part is walked. The
+  rows that the book gives the log are exactly the new and the changed ones, in game order.
+- **The box score (P3, R12), in `tally` and `book`.** It takes every event of the book, in game
+  order. It has just the players that R12 lists, each with the points and plus-minus that R12 gives
+  them, and skips just the substitutions that R8 refuses. A team's score is the sum of its shots'
+  points and of its players' points, and all plus-minus values sum to 0.
+- **The two agree.** The final score is the last row's, and each player's points and plus-minus are
+  what you get by adding up the rows.
+- **Feeds (part of R2), in `run`.** A feed is down exactly when its count of failures in a row
+  exceeds `retries`, and one that has ended or is down stays so. The counting is only tested.
+
+## What's only tested
+- **The log's text (R9, R10),** with its versions, `VOID` lines and `off` marks, is compared with a
+  plain model of the spec after each generated message. The games have 1 to 5 starters a side,
+  names and IDs of every allowed kind, and times from 0 to 36000.
+- **P4, and P5's same summary,** are tested against that model over whole runs, with generated
+  delays, failures and capacities, and in varied orders of the tasks.
+- **The readers, the summary's text and the exit code.** Generated runs of the real `main` fail,
+  time out, go down and are stopped. All their output and their exit code have to be what a second
+  model works out from the scenario alone. Where happenings tie, it allows each order of them.
 - **P6,** deadlines, retries and pauses are tested on a simulated clock, and a stop on the real one.
-- The file's format, the exit codes and the spec's examples have example tests.
+- **The file's format,** the exits 2, 4, 5 and 6, and the spec's examples have example tests.
 
 ## Speed
 A message costs about as much as the stretch of the game that it changes, and a million shots in
-order take under 3 s and 500 MB. The summary walks the whole book, so P6's 500 ms has a limit: a
-million shots took 0.2 to 0.4 s, and 0.9 s when each was by a different player. The slowest case is
+order take 3 to 4 s and about 500 MB. The summary walks the whole book, so P6's 500 ms has a limit: a
+million shots took 0.4 s, and about 1 s when each was by a different player. The slowest case is
 a substitution that changes the lineup at every later one, at about 7 ms for 15,000 of them.
 
 ## The code
@@ -58,3 +81,6 @@ a substitution that changes the lineup at every later one, at about 7 ms for 15,
 `Outside` in `feeds`, where real devices would go. `readers` makes the calls, and `run` and
 `health` decide when. `joiner` takes each message through a `buffer` into the `book`, which keeps a
 `timeline` for each feed, and `log` words the rows that changed. `summary` prints the `tally`.
+
+`rules` has R8 and R12 in the spec's words, for the claims, and src/proofs/ has the lemmas. The
+tests' models are model.tests and run_model.tests, and games.tests generates their input.
