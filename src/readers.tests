@@ -105,3 +105,22 @@ test "slow output delays the next call, and makes none time out" {
   seen = timings(["shot 300 put s 10 H a 2", "sub 1000 end"], write_time: 5s)
   expect seen.shot == "0-300 5300-5300" and seen.sub == "0-1000" and seen.failures == [0, 0, 0]
 }
+
+test "R11: the run's end cancels every call and pause, though a write is waiting" {
+  ending = each("stop 1000\nclock 0 silence", "clock 0 fail\nclock 200 fail")
+  seen = timings(
+    [
+      "retries 1",
+      "backoff 800",
+      "clock 0 tick 10",
+      ending,
+      "shot 900 put s 10 H a 2",
+      "sub 600 fail",
+      "sub 0 silence",
+    ],
+    write_time: 5s,
+  )
+
+  expect seen.sub == "0-600" and seen.operator == "0-1000" and seen.clock.ends_with("-1000")
+  expect seen.end == 5900
+}
