@@ -1,55 +1,94 @@
 // These tests watch the calls that reach the outside, on a simulated clock.
 import sim
+import ./games
 import ./joiner { Joiner }
 import ./playback { Cues, Playback }
 import ./scenario
 
-// Each call is noted as its name, and the milliseconds at which it began and ended.
-shared port Calls = CallBook { begin, end, spans }
+shared port Calls = CallBook { begin, end, spans, expect_end_with_run }
 
-type CallBook { start: MonotonicTime, calls: List<(Text, Int, Int?)> = [] }
+type CallOutcome = message | end | failure | stop | canceled
 
-fn CallBook.begin(edit self, name: Text) -> Size {
-  expect not @calls.any(call => call.0 == name and call.2 is none)  // R1
-  @calls.push((name, (Clock.monotonic() - @start).ms(), none))
-  @calls.size - 1
+// Times are in milliseconds from the start of the run.
+data Call { name: Text, began: Int, ended: Int, outcome: CallOutcome }
+
+type CallBook { start: MonotonicTime, under_way: Map<Text, Int> = Map(), calls: List<Call> = [] }
+
+fn CallBook.begin(edit self, name: Text) {
+  expect not @under_way.has(name)  // R1
+  @under_way[name] = (Clock.monotonic() - @start).ms()
 }
 
-fn CallBook.end(edit self, index: Size) { @calls[index].2 = (Clock.monotonic() - @start).ms() }
+fn CallBook.end(edit self, name: Text, outcome: CallOutcome) {
+  began = @under_way.swap_remove(name) else panic("the call has begun")
+  @calls.push(Call { name, began, ended: (Clock.monotonic() - @start).ms(), outcome })
+}
 
 fn CallBook.spans(self, name: Text) -> Text {
-  expect @calls.all(call => call.2 is not none)  // P6: no call is left under way.
-  @calls.filter(call => call.0 == name).map(call => "{call.1}-{call.2 else -1}").join(" ")
+  @calls.filter(call => call.name == name).map(call => "{call.began}-{call.ended}").join(" ")
+}
+
+// When R11 says that the run ended, going only by how its calls did.
+fn CallBook.run_end(self, retries: Int) -> Int? {
+  var failures_in_a_row = Map<Text, Int>(), finished = Set<Text>()
+  for call in @calls {
+    edit failures = failures_in_a_row.get_or_insert(call.name, 0)
+    failures = if call.outcome is :failure { failures + 1 } else { 0 }
+    is_down = failures > retries
+    if is_down or call.outcome is :end { finished.add(call.name) }
+    if call.outcome is :stop or (is_down and call.name == "clock") or finished.size == 3 {
+      return call.ended
+    }
+  }
+
+  none
+}
+
+// R11, P6: the last call ends just when the run does.
+fn CallBook.expect_end_with_run(self, retries: Int) {
+  expect @under_way.is_empty()
+  expect @calls.last()?.ended == @run_end(retries)
 }
 
 type Watcher {}
 
 Watcher is Outside {
   fn read(self, feed: Feed) -> Outside.read {
-    call = Calls.begin(feed.name)
+    Calls.begin(feed.name)
     answer = Outside.read(feed)
-    Calls.end(call)
+    Calls.end(feed.name, match answer {
+      :message(:end) => :end
+      :message(_) => :message
+      :failed | :timed_out | :malformed => :failure
+      :canceled => :canceled
+    })
+
     answer
   }
 
   fn wait_for_stop(self) -> Outside.wait_for_stop {
-    call = Calls.begin("operator")
+    Calls.begin("operator")
     answer = Outside.wait_for_stop()
-    Calls.end(call)
+    Calls.end("operator", if answer is :stop { :stop } else { :canceled })
     answer
   }
 }
 
 data Timings { clock: Text, shot: Text, sub: Text, operator: Text, failures: List<Int>, end: Int }
 
-// Each write of log lines takes `write_time`.
 fn timings(lines: [Str], write_time: Duration = 0s) -> Timings {
+  watch("starters H a\nstarters A x\n{lines.join("\n")}", write_time)
+}
+
+// Each write of log lines takes `write_time`.
+fn watch(file: Str, write_time: Duration) -> Timings {
   sim.set_max_delay(0ms)
-  given = scenario.parse("starters H a\nstarters A x\n{lines.join("\n")}")
+  given = scenario.parse(file)
   var run = Run(Joiner(given.starters, given.capacity), given.policy)
   start = Clock.monotonic()
   with Calls = CallBook { start }, Cues = copy given.script, Outside = Playback {} {
     with Outside = Watcher {} { follow(edit run, _ => _ = tasks.sleep(write_time)) }
+    Calls.expect_end_with_run(given.policy.retries)
     Timings {
       clock: Calls.spans("clock"),
       shot: Calls.spans("shot"),
@@ -123,4 +162,9 @@ test "R11: the run's end cancels every call and pause, though a write is waiting
 
   expect seen.sub == "0-600" and seen.operator == "0-1000" and seen.clock.ends_with("-1000")
   expect seen.end == 5900
+}
+
+test "R11, P6: no call outlives any run, however slow its output" (seed: u64) {
+  plan = games.either(seed, 20).troubled_plan(seed +% 1, spread: 5)
+  _ = watch(plan.file(), write_time: each(0s, 700ms, 1m))
 }
