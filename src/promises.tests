@@ -1,6 +1,7 @@
 // P4 and P5, over whole runs of generated scenarios with all three readers at work.
 import random
 import sim
+import tasks
 import ./feeds { Outside }
 import ./games { Game }
 import ./joiner { Joiner }
@@ -31,15 +32,26 @@ fn scenario_file(game: Game, capacity: Int, seed: u64) -> (Text, List<Int>) {
   (file, ["clock", "shot", "sub"].map(feed => failed.count(each => each == feed)))
 }
 
-// Returns the finished run, and its log.
-fn play(file: Str) -> (Run, Text) {
-  given = scenario.parse(file)
-  var run = Run(Joiner(given.starters, given.capacity), given.policy), log = ""
-  with Cues = copy given.script, Outside = Playback {} {
-    readers.follow(edit run, lines => log.add(lines))
-  }
+shared port Written = Transcript { add, text }
 
-  (run, log)
+type Transcript { lines: Text = "" }
+
+fn Transcript.add(edit self, lines: Str) { @lines.add(lines) }
+fn Transcript.text(self) -> Text { @lines }
+
+// Returns the finished run, and its log. Each test that calls this runs with fast and slow output.
+fn play(file: Str) -> (Run, Text) {
+  write_time = each(0s, 250ms)
+  given = scenario.parse(file)
+  var run = Run(Joiner(given.starters, given.capacity), given.policy)
+  with Cues = copy given.script, Outside = Playback {}, Written = Transcript {} {
+    readers.follow(edit run, lines => {
+      if write_time > 0s { expect tasks.sleep(write_time) is :woke }
+      Written.add(lines)
+    })
+
+    (run, Written.text())
+  }
 }
 
 // What a reader of the log believes in the end: the last row of each ID that isn't voided.

@@ -1,16 +1,21 @@
 // Makes a run's calls. Each feed has a reader task, and another task waits for the operator. They
 // send their news to the one task that owns the run, which handles it in the order that it came.
+// One more task writes the log, so that the run can end while a write is waiting.
 import queue
 import tasks
 import ./feeds { Feed, Outside }
 import ./run { News, Run, Turn }
 
-// Each reader and the operator have at most one piece of news waiting.
-const inbox_capacity = Feed.all.size + 1
+type Notice = news(News) | lines_written
 
-shared port Inbox = queue.Queue<News> { handle }
+// Each feed and the operator have at most one notice or batch of lines on its way.
+const queue_capacity = Feed.all.size + 1
 
-fn inbox(take request: queue.Request<News>) -> queue.Response<News> { Inbox.handle(request) }
+shared port Inbox = queue.Queue<Notice> { handle }
+shared port Outbox = queue.Queue<Text> { handle }
+
+fn inbox(take request: queue.Request<Notice>) -> queue.Response<Notice> { Inbox.handle(request) }
+fn outbox(take request: queue.Request<Text>) -> queue.Response<Text> { Outbox.handle(request) }
 
 const turn_given = tasks.Notify.new()
 
@@ -25,30 +30,56 @@ fn TurnBoard.give(edit self, turn: Turn) {
 
 fn TurnBoard.next(edit self, feed: Feed) -> Duration? { @pauses.swap_remove(feed) }
 
-// Plays the run to its end, passing on log lines as they're decided. By the time that this returns
-// or fails, every call and pause has been canceled and has ended.
-pub fn follow<E>(edit run: Run, write: fn(Str) fails E) {
+// Plays the run to its end, passing on log lines as they're decided. Every call and pause is
+// canceled when the run ends or a write fails. Returns once all the lines are written.
+pub fn follow<E>(edit run: Run, write: concurrent fn(Str) fails E) {
   timeout = run.policy.timeout
-  with Inbox = queue.Queue<News>.new(inbox_capacity), Turns = TurnBoard {} {
-    tasks.cancel_when(
-      () => direct(edit run, write),
+  with Inbox = queue.Queue<Notice>.new(queue_capacity),
+      Outbox = queue.Queue<Text>.new(queue_capacity),
+      Turns = TurnBoard {} {
+    _ = tasks.all(
       () => {
-        _ = tasks.all(() => tasks.map(Feed.all, feed => read_feed(feed, timeout)), watch_operator)
+        tasks.cancel_when(() => direct(edit run), () => make_calls(timeout))
+        queue.close(outbox)
       },
+      () => write_log(write),
     )
   }
 }
 
-fn direct<E>(edit run: Run, write: fn(Str) fails E) {
+fn direct(edit run: Run) {
+  var writes_waiting = 0
   while not run.is_over() {
-    for feed in Feed.all {
-      if run.start_turn(feed) is some(turn) { Turns.give(turn) }
+    // Slow output pauses the feeds, or unwritten lines could fill the memory.
+    if writes_waiting == 0 {
+      for feed in Feed.all {
+        if run.start_turn(feed) is some(turn) { Turns.give(turn) }
+      }
     }
 
-    :ok(news) = queue.pop(inbox) else panic("nothing closes the inbox or cancels this task")
-    lines = run.handle(news)
-    if not lines.is_empty() { write(lines) }
+    :ok(notice) = queue.pop(inbox) else return  // A write has failed.
+    match take notice {
+      :lines_written => writes_waiting -= 1
+      :news(news) => {
+        lines = run.handle(news)
+        if lines.is_empty() { continue }
+        if not queue.put(outbox, lines) { return }
+        writes_waiting += 1
+        _ = tasks.sleep(0s)  // Lets the write start now, since the next news may take long.
+      }
+    }
   }
+}
+
+fn write_log<E>(write: fn(Str) fails E) {
+  while queue.pop(outbox) is :ok(lines) {
+    write(lines)
+    _ = queue.put(inbox, :lines_written)
+  }
+}
+
+fn make_calls(timeout: Duration) {
+  _ = tasks.all(() => tasks.map(Feed.all, feed => read_feed(feed, timeout)), watch_operator)
 }
 
 // Goes on until it's canceled.
@@ -63,10 +94,10 @@ fn read_feed(feed: Feed, timeout: Duration) {
       :failed | :timed_out | :canceled | :malformed => :failure(feed)
     }
 
-    if not queue.put(inbox, news) { return }
+    if not queue.put(inbox, :news(news)) { return }
   }
 }
 
 fn watch_operator() {
-  if Outside.wait_for_stop() is :stop { _ = queue.put(inbox, :stop) }
+  if Outside.wait_for_stop() is :stop { _ = queue.put(inbox, :news(:stop)) }
 }
