@@ -48,7 +48,9 @@ a panic or a hang, and they assume that a score fits in 64 bits.
   of one size, and sorted, with no name twice.
 - **The rows (R8), in `timeline` and `book`.** After each message, every shot's row has the score
   and the lineups that a walk of the whole book would give it, though only a part is walked. The
-  rows that the book gives the log are exactly the new and the changed ones, in game order.
+  book gives the log, in game order, just the rows that changed and those of the shots that were
+  put. An exact repeat of a shot in the book prints nothing, and nor does voiding a shot that isn't
+  in it (R9). That each of those rows gets its line, and no other does, is only tested.
 - **The box score (P3, R12), in `tally` and `book`.** It takes every event of the book, in game
   order. It has just the players that R12 lists, each with the points and plus-minus that R12 gives
   them, and skips just the substitutions that R8 refuses. A team's score is the sum of its shots'

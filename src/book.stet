@@ -71,6 +71,10 @@ pub spec fn Book.is_right(self) -> Bool {
     and identical(@subs.settled, @subs.entries)
 }
 
+pub spec fn Book.has_nothing_to_walk(self) -> Bool {
+  @shots.unsettled.is_empty() and @subs.unsettled.is_empty()
+}
+
 // The row is what a walk of the whole book gives this shot (R8).
 pub spec fn Book.has_true_row(self, index: Int) -> Bool {
   shots = @shots.listed_events()
@@ -138,6 +142,8 @@ pub fn Book.settle(edit self) -> List<(Place, Row)> {
   }
 
   claim lists_changes(result, (old @shots).entries.entries(), @shots.entries.entries())
+  claim @has_nothing_to_walk()
+  claim if (old self).has_nothing_to_walk() { result.is_empty() }
 
   @settle_lineups()
   spec marked = @shots
@@ -167,6 +173,8 @@ fn Book.settle_lineups(edit self) {
   claim identical(@shots.entries, (old @shots).entries)
     and identical(@shots.settled, (old @shots).settled)
   claim notes_changes(@shots.unsettled, (old @subs).settled, @subs.entries)
+  claim @subs.unsettled.is_empty()
+  claim if (old self).has_nothing_to_walk() { @has_nothing_to_walk() }
 
   edited = @subs.unsettled.map(place => place.time)
   changed = @subs

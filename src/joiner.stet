@@ -15,7 +15,10 @@ pub type Joiner {
   log: GameLog,
 }
   // The rows are always up to date with the events.
-  claim @book.is_right()
+  claim @book.is_right() and @book.has_nothing_to_walk()
+
+  // No line is kept back for a later message.
+  claim @log.unwritten == ""
 
   // Nothing is in the book before the clock reaches it, and nothing waits after that.
   claim is_split_at(@watermark, @waiting_shots, @book.shots)
@@ -80,6 +83,17 @@ pub spec fn is_admitted<Play: Equal, State>(
     }
 }
 
+// The change asks for what the book has already.
+pub spec fn is_moot<Play: Equal, State>(
+  change: Change<Play>,
+  in_force: Timeline<Play, State>,
+) -> Bool {
+  match change {
+    :put(event) => in_force.has(event)
+    :void(id) => every entry in in_force.entries.entries() { entry.key.id != id }
+  }
+}
+
 pub fn Joiner.new(starters: Lineups, capacity: Capacity) -> Joiner {
   proved require starters.is_legal()
   claim result.watermark < 0 and result.book.starters.value == starters
@@ -136,6 +150,9 @@ pub fn Joiner.handle(edit self, feed: Feed, take message: Message) -> Text {
   } else {
     is_admitted(@watermark, old @waiting_subs, old @book.subs, @waiting_subs, @book.subs)
   }
+
+  // R9: an exact repeat of a shot in the book prints nothing, and nor does voiding any other ID.
+  claim if old message is :shot(change) and is_moot(change, old @book.shots) { result == "" }
 
   var reached = @watermark
   match take message {
@@ -207,6 +224,10 @@ fn apply<Play: Equal, State>(
   claim identical(in_force.settled, (old in_force).settled)
     and waiting.capacity == old waiting.capacity
   claim is_applied(old change, watermark, old waiting, old in_force, waiting, in_force)
+  claim if is_moot(old change, old in_force) {
+    result is none and in_force.unsettled == (old in_force).unsettled
+  }
+
   claim if is_split_at(watermark, old waiting, old in_force) {
     is_split_at(watermark, waiting, in_force)
   }

@@ -1,7 +1,7 @@
 // The log's lines and their versions (R9, R10).
 import ./book { Row }
 
-pub type GameLog { versions: Map<Text, Int> = Map(), unwritten: Text = "" }
+pub type GameLog { versions: Map<Text, Int> = Map(), pub readonly unwritten: Text = "" }
 
 pub fn GameLog.new() -> GameLog { GameLog {} }
 

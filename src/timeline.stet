@@ -59,6 +59,7 @@ pub fn Timeline.new<Play, State>() -> Timeline<Play, State> {
 // Replaces any event with the same ID. An exact repeat changes nothing.
 pub fn Timeline.put<Play: Equal, State>(edit self, take event: Event<Play>) {
   claim identical(@settled, old @settled)
+  claim if (old self).has(old event) { identical(self, old self) }
   claim @play_at(old event.place) == old event.play
   claim every place: Place {
     if place != old event.place {
@@ -79,6 +80,7 @@ pub fn Timeline.put<Play: Equal, State>(edit self, take event: Event<Play>) {
 pub fn Timeline.remove<Play: Equal, State>(edit self, id: Str) -> Bool {
   claim identical(@settled, old @settled)
   claim result == any entry in (old @entries).entries() { entry.key.id == id }
+  claim result or @unsettled == old @unsettled
   claim every place: Place {
     @play_at(place) == if place.id == id { none } else { (old self).play_at(place) }
   }
@@ -133,6 +135,7 @@ pub fn Timeline.settle<Play: Equal, State: Copy + Equal + Owned>(
 
   // Every change is reported once and in order, and nothing else is (R9).
   claim lists_changes(result, was, @entries.entries())
+  claim if (old @unsettled).is_empty() { result.is_empty() }
 
   var changes = List<(Place, State)>()
   spec var reached = 0
@@ -146,6 +149,7 @@ pub fn Timeline.settle<Play: Equal, State: Copy + Equal + Owned>(
     }
 
     invariant lists_changes(changes, was, @entries.entries())
+    invariant at > 0 or changes.is_empty()
 
     // The starts are in order, so a later walk changes nothing that an earlier one reached.
     invariant 0 <= reached <= was.size
