@@ -25,8 +25,9 @@ pub fn text(run: Run) -> Text {
 }
 
 fn add_players(edit lines: Text, team: Team, players: Players) {
-  for name in players.keys().sorted() {
-    figures = players[name]
+  var listed = players.map((name, figures) => (name, figures))
+  listed.sort_by(((name, _)) => name[..])
+  for (name, figures) in listed {
     sign = if figures.plus_minus > 0 { "+" } else { "" }
     lines.add("PLAYER {team.letter} {name} {figures.points} {sign}{figures.plus_minus}\n")
   }
