@@ -65,24 +65,33 @@ a panic or a hang, and they assume that a score fits in 64 bits.
   plain model of the spec after each generated message. The games have 1 to 5 starters a side,
   names and IDs of every allowed kind, and times from 0 to 36000.
 - **P4, and P5's same summary,** are tested against that model over whole runs, with generated
-  delays, failures and capacities, and in varied orders of the tasks.
+  delays, failures and capacities, with fast and slow output, and in varied orders of the tasks.
 - **The readers, the summary's text and the exit code.** Generated runs of the real `main` fail,
   time out, go down and are stopped. All their output and their exit code have to be what a second
   model works out from the scenario alone. Where happenings tie, it allows each order of them.
 - **P6,** deadlines, retries and pauses are tested on a simulated clock, and a stop on the real one.
+  Generated runs check that the last call ends just when the run does, however slow the output.
 - **The file's format,** the exits 2, 4, 5 and 6, and the spec's examples have example tests.
 
 ## Speed
 A message costs about as much as the stretch of the game that it changes, and a million shots in
-order take 3 to 4 s and about 500 MB. The summary walks the whole book, so P6's 500 ms has a limit: a
-million shots took 0.4 s, and about 1 s when each was by a different player. The slowest case is
-a substitution that changes the lineup at every later one, at about 7 ms for 15,000 of them.
+order take 4 to 5 s and about 500 MB. The slowest case is substitutions that arrive in reverse game
+order, each changing the lineup at all the later ones: 500 take 0.1 s, 5,000 take 9 s and 20,000
+nearly 3 minutes.
+
+The summary walks the whole book, so P6's 500 ms has a limit. The exit came 0.3 s after the run's
+end with a million shots, and 0.7 s after it with three million, or with a million by different
+players. A stop also waits for the message in hand, which takes about 1 s if it revises a million
+rows.
+
+Each real wait runs about 0.2 ms over, so 2,000 steps of 1 ms take about 2.4 s.
 
 ## The code
 `main` reads the `scenario`, whose script only `playback` may look into. That provides the port
-`Outside` in `feeds`, where real devices would go. `readers` makes the calls, and `run` and
-`health` decide when. `joiner` takes each message through a `buffer` into the `book`, which keeps a
-`timeline` for each feed, and `log` words the rows that changed. `summary` prints the `tally`.
+`Outside` in `feeds`, where real devices would go. `readers` makes the calls and the writes, and
+`run` and `health` decide when to call. `joiner` takes each message through a `buffer` into the
+`book`, which keeps a `timeline` for each feed, and `log` words the rows that changed. `summary`
+prints the `tally`.
 
 `rules` has R8 and R12 in the spec's words, for the claims, and src/proofs/ has the lemmas. The
 tests' models are model.tests and run_model.tests, and games.tests generates their input.
