@@ -18,6 +18,11 @@ None.
 7. The summary tells the same game as the log: if I add up the rows, I get its score and each
    player's figures (R8, R12).
 8. Full buffers never leave a run with no feed to call (R7).
+9. After a floor check that takes effect, that team's lineup depends on nothing earlier in game
+   order (P7).
+10. A team's `UNIT` times add up to the game's length, and their FOR and AGAINST to the final score
+    (P8).
+11. Each player's time and plus-minus are what I get by adding up the units that they're in (P9).
 
 ## Other rules that a user would notice
 - An argument that starts with `-`, even `--help`, is the path of a file.
