@@ -2,7 +2,7 @@
 part proofs/book, proofs/agreement
 
 import sorted
-import ./game { Event, GameTime, Place, Score, Shot, Substitution, Team }
+import ./game { Event, GameTime, Place, Score, Shot, Move, Team }
 import ./lineup { Lineups }
 import ./rules
 import ./tally { BoxScore, Happening }
@@ -11,20 +11,21 @@ import ./timeline {
   state_at, state_below,
 }
 
-// The score includes this shot. Shots with no substitution between them share their lineups.
+// The score includes this shot. Shots with no move between them share their lineups.
 pub data Row { time: GameTime, shot: Shot, score: Score, lineups: Frozen<Lineups> }
 
-// Shots and substitutions are kept apart, so that a change of score walks no substitutions.
+// Shots and moves are kept apart, so that a change of score walks no moves. `subs` has the sub
+// feed's events of both kinds.
 pub type Book {
   pub readonly starters: Frozen<Lineups>,
   pub shots: Timeline<Shot, Row>,
-  pub subs: Timeline<Substitution, Frozen<Lineups>>,
+  pub subs: Timeline<Move, Frozen<Lineups>>,
 }
 
 pub type Shots = Entries<Shot, Row>
-pub type Subs = Entries<Substitution, Frozen<Lineups>>
+pub type Subs = Entries<Move, Frozen<Lineups>>
 
-// The substitution has the lineups that R8 gives, from those of the one before it.
+// The move has the lineups that R8 gives, from those of the one before it.
 pub spec fn has_right_lineup(subs: Subs, index: Int, starters: Frozen<Lineups>) -> Bool {
   entry = subs.entries().get(index) else return false
   lineups = entry.value.state else return false
@@ -37,7 +38,7 @@ pub spec fn has_right_lineups(subs: Subs, starters: Frozen<Lineups>) -> Bool {
 }
 
 // The row adds the shot to the score of the row before it, and has the lineups of the last
-// substitution in an earlier second.
+// move in an earlier second.
 pub spec fn is_right_row(shots: Shots, index: Int, subs: Subs, starters: Frozen<Lineups>) -> Bool {
   entry = shots.entries().get(index) else return false
   row = entry.value.state else return false
@@ -188,7 +189,7 @@ fn Book.settle_lineups(edit self) {
       or changed.has(place.time)
   }
 
-  // Shots come before the substitutions of their second, so only later ones are affected.
+  // Shots come before the moves of their second, so only later ones are affected.
   times = edited + changed
   for at, time in times {
     invariant identical(@shots.entries, (old @shots).entries)

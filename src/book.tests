@@ -1,3 +1,4 @@
+import ./game { FloorCheck, Substitution }
 import ./tally { Figures }
 
 fn Book.shoot(edit self, id: Text, time: GameTime) {
@@ -6,8 +7,11 @@ fn Book.shoot(edit self, id: Text, time: GameTime) {
 }
 
 fn Book.swap(edit self, id: Text, time: GameTime, leaving: Text, entering: Text) {
-  play = Substitution { team: :home, leaving, entering }
-  @subs.put(Event { place: Place { time, id }, play })
+  @subs.put(Move.swap(Substitution { team: :home, leaving, entering }).event(time, id))
+}
+
+fn Book.check(edit self, id: Text, time: GameTime, players: List<Text>) {
+  @subs.put(Move.check(FloorCheck(:home, players)).event(time, id))
 }
 
 // Each changed row's ID, score and home lineup.
@@ -51,4 +55,24 @@ test "a substitution in the last second changes no row" {
   book.swap("u1", game.max_time, "a", "c")
   expect book.changes() == ["s3 6-0 a"]
   expect book.box_score().home["c"] == Figures {}
+}
+
+test "a floor check follows the shots and substitutions of its second, whatever its ID" {
+  var book = two_shots()
+  book.check("f1", 10, ["c"])
+  expect book.changes() == ["s2 4-0 c"]
+
+  book.swap("u1", 10, "a", "b")
+  expect book.changes() == [] and book.box_score().skipped == []
+
+  // As a substitution, the same ID goes first in that second.
+  book.swap("f1", 10, "a", "d")
+  expect book.changes() == ["s2 4-0 d"] and book.box_score().skipped == ["u1"]
+}
+
+test "a floor check with the wrong number of players is refused" {
+  var book = two_shots()
+  book.check("f1", 5, ["b", "c"])
+  expect book.changes() == [] and book.box_score().skipped == ["f1"]
+  expect book.box_score().home.keys() == ["a"]
 }

@@ -31,15 +31,17 @@ pub fn release<Play: Copy + Equal>(
 pub type Buffer<Play> {
   pub readonly capacity: Capacity,
   pub readonly events: List<Event<Play>>,
-  times: Map<Text, GameTime>,  // Each waiting ID's time, by which its event is found.
+  times: Map<Text, (GameTime, Bool)>,  // The rest of each waiting ID's place, to find its event.
 }
   claim @events.size <= @capacity  // P5
   claim is_in_order(@events)
 
   // `events` and `times` agree, so an ID waits at most once, and can always be found.
-  claim every event in @events { @times.get(event.place.id) == event.place.time }
-  claim every id, time in @times {
-    any event in @events { event.place == Place { time, id } }
+  claim every event in @events {
+    @times.get(event.place.id) == (event.place.time, event.place.is_check)
+  }
+  claim every id, rest in @times {
+    any event in @events { event.place == Place { time: rest.0, is_check: rest.1, id } }
   }
 
 pub fn Buffer.new<Play>(capacity: Capacity) -> Buffer<Play> {
@@ -66,7 +68,7 @@ pub fn Buffer.hold<Play: Equal>(edit self, take event: Event<Play>) {
     @events.has(other) == ((old @events).has(other) or other == old event)
   }
 
-  @times[event.place.id] = event.place.time
+  @times[event.place.id] = (event.place.time, event.place.is_check)
   @events.insert(position(@events, event.place), event)
 }
 
@@ -77,8 +79,8 @@ pub fn Buffer.discard<Play: Equal>(edit self, id: Str) {
     @events.has(event) == ((old @events).has(event) and event.place.id != id)
   }
 
-  time = @times.swap_remove(id) else return
-  _ = @events.remove(position(@events, Place { time, id }))
+  (time, is_check) = @times.swap_remove(id) else return
+  _ = @events.remove(position(@events, Place { time, is_check, id }))
 }
 
 pub fn Buffer.take_due<Play: Copy + Equal>(edit self, watermark: Watermark) -> List<Event<Play>> {

@@ -1,11 +1,11 @@
 // The three feeds, and what they can say.
-import ./game { Event, GameTime, Shot, Substitution }
+import ./game { Event, GameTime, Shot, Move }
 
 // In the order of the summary.
 pub type Feed = clock | shot | sub
 
 pub type Change<Play> = put(Event<Play>) | void(Text)
-pub type Message = tick(GameTime) | shot(Change<Shot>) | sub(Change<Substitution>) | end
+pub type Message = tick(GameTime) | shot(Change<Shot>) | sub(Change<Move>) | end
 
 pub table Feed.can_send(self, message: Message) -> Bool {
   _      | :end     => true

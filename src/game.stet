@@ -1,4 +1,5 @@
 // The words of the game, which all other modules share. The limits come from the spec.
+import ./lineup { is_distinct }
 
 pub const max_time = 36_000
 
@@ -11,16 +12,41 @@ pub table Team | letter: Str {
   away         | "A"
 }
 
-// Where an event stands among those of its feed. They're ordered by time, and then by ID (R8).
-pub data Place { time: GameTime, id: Text }
+// Where an event stands among those of its feed. They're ordered by time, then with floor checks
+// last, and then by ID (R8).
+pub data Place { time: GameTime, is_check: Bool = false, id: Text }
 
 pub Place is Ordered
 
 pub data Shot { team: Team, player: Text, points: Points }
 pub data Substitution { team: Team, leaving: Text, entering: Text }
 
-// A shot or a substitution, as its feed reports it.
+// Who the scorer's table says is on the floor for a team.
+pub type FloorCheck { pub readonly team: Team, pub readonly players: List<Text> }
+  claim is_distinct(@players)
+
+pub fn FloorCheck.new(team: Team, take players: List<Text>) -> FloorCheck {
+  proved require is_distinct(players)
+
+  FloorCheck { team, players }
+}
+
+// What the sub feed reports.
+pub type Move = swap(Substitution) | check(FloorCheck)
+
+pub fn Move.team(self) -> Team {
+  match self {
+    :swap(sub) => sub.team
+    :check(check) => check.team
+  }
+}
+
+// A shot or a move, as its feed reports it.
 pub data Event<Play> { place: Place, play: Play }
+
+pub fn Move.event(take self, time: GameTime, take id: Text) -> Event<Move> {
+  Event { place: Place { time, is_check: self is :check(_), id }, play: self }
+}
 
 pub spec fn is_in_order<Play: Any>(events: [Event<Play>]) -> Bool {
   every j in 0..events.size {

@@ -1,6 +1,6 @@
 // Generated games, for the tests that compare the program with the model.
 import random { Rng }
-import ./model { ShotPut, Starters, Step, SubPut }
+import ./model { FloorPut, ShotPut, Starters, Step, SubPut }
 import ./run_model { Cue, Outcome, Plan }
 
 pub data Game { starters: Starters, steps: List<Step> }
@@ -61,16 +61,23 @@ fn Cast.draw_game(self, edit rng: Rng, step_count: Size) -> Game {
     time = pick(edit rng, @times)
     is_home = rng.below(3) > 0
     player = pick(edit rng, @names)
-    steps.push(match rng.below(10) {
+    steps.push(match rng.below(12) {
       0 | 1 => :tick(min(time, @times[min(index / 6, @times.size - 1)]))
       2..=4 => :shot(ShotPut { id, time, is_home, player, points: rng.below(4) })
       5..=7 => :sub(SubPut { id, time, is_home, leaving: player, entering: pick(edit rng, @names) })
       8 => :void_shot(id)
-      else => :void_sub(id)
+      9 => :void_sub(id)
+      else => :floor(FloorPut { id, time, is_home, names: @draw_floor(edit rng) })
     })
   }
 
   Game { starters: @starters, steps }
+}
+
+// Most floor checks name as many players as there are starters.
+fn Cast.draw_floor(self, edit rng: Rng) -> List<Text> {
+  count = if rng.below(4) > 0 { @starters.home.size } else { 1 + rng.below(min(5, @names.size)) }
+  pick_several(edit rng, @names, count)
 }
 
 // A scenario for the game, in which any feed may fail, time out, go down or end early, and the

@@ -2,7 +2,7 @@
 import ./book { Book }
 import ./buffer { Buffer, Capacity, Watermark }
 import ./feeds { Change, Feed, Message }
-import ./game { Event, Place, Shot, Substitution }
+import ./game { Event, Place, Shot, Move }
 import ./lineup { Lineups }
 import ./log { GameLog }
 import ./timeline { Timeline }
@@ -10,7 +10,7 @@ import ./timeline { Timeline }
 pub type Joiner {
   pub readonly watermark: Watermark,
   pub readonly waiting_shots: Buffer<Shot>,
-  pub readonly waiting_subs: Buffer<Substitution>,
+  pub readonly waiting_subs: Buffer<Move>,
   pub readonly book: Book,
   log: GameLog,
 }

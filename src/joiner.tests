@@ -1,6 +1,6 @@
-import ./game { Event, Place, Team }
+import ./game { Event, FloorCheck, Place, Substitution, Team }
 import ./games { Game }
-import ./model { Model, ShotPut, Step, SubPut }
+import ./model { FloorPut, Model, ShotPut, Step, SubPut }
 
 fn team(is_home: Bool) -> Team {
   if is_home { :home } else { :away }
@@ -15,8 +15,11 @@ fn message_of(step: Step) -> (Feed, Message) {
     }
     :sub(put) => {
       play = Substitution { team: team(put.is_home), leaving: put.leaving, entering: put.entering }
-
-      (:sub, :sub(:put(Event { place: Place { time: put.time, id: put.id }, play })))
+      (:sub, :sub(:put(Move.swap(play).event(put.time, put.id))))
+    }
+    :floor(put) => {
+      play = FloorCheck(team(put.is_home), put.names)
+      (:sub, :sub(:put(Move.check(play).event(put.time, put.id))))
     }
     :void_shot(id) => (:shot, :shot(:void(id)))
     :void_sub(id) => (:sub, :sub(:void(id)))
@@ -53,6 +56,7 @@ type SmallStep =
   | tick(Second)
   | shot(Id, Second, Bool, Name, Worth)
   | sub(Id, Second, Bool, Name, Name)
+  | floor(Id, Second, Bool, Name, Name)
   | void_shot(Id)
   | void_sub(Id)
 
@@ -63,6 +67,10 @@ fn SmallStep.step(self) -> Step {
       :shot(ShotPut { id: id.name, time, is_home, player: player.name, points })
     :sub(id, time, is_home, leaving, entering) =>
       :sub(SubPut { id: id.name, time, is_home, leaving: leaving.name, entering: entering.name })
+    :floor(id, time, is_home, first, second) => {
+      names: List<Text> = if first == second { [first.name] } else { [first.name, second.name] }
+      :floor(FloorPut { id: id.name, time, is_home, names })
+    }
     :void_shot(id) => :void_shot(id.name)
     :void_sub(id) => :void_sub(id.name)
   }

@@ -1,5 +1,5 @@
-// Who is on the floor, and the rule for substitutions (R8).
-import ./game { Substitution, Team }
+// Who is on the floor, and the rules for substitutions and floor checks (R8).
+import ./game { Move, Substitution, Team }
 import ./rules
 
 pub type Verdict = allowed | refused
@@ -36,6 +36,21 @@ test substitute {
   ["a", "b"], "A", "c" => (:refused, ["a", "b"])
 }
 
+// A lineup is always as large as the starters, so this compares the check with those.
+pub fn judge_check(lineup: [Text], players: [Text]) -> Verdict {
+  if players.size == lineup.size { :allowed } else { :refused }
+}
+
+fn lineup_after(lineup: [Text], move: Move) -> List<Text> {
+  match move {
+    :swap(sub) => substitute(lineup, sub.leaving, sub.entering).1
+    :check(check) => match judge_check(lineup, check.players) {
+      :allowed => copy check.players
+      :refused => copy lineup
+    }
+  }
+}
+
 // Both teams' players on the floor. The names are sorted, so that the same players compare equal
 // however they came on.
 pub type Lineups { pub readonly home: List<Text>, pub readonly away: List<Text> }
@@ -56,13 +71,17 @@ pub spec fn Lineups.of(self, team: Team) -> [Text] {
   }
 }
 
-// These are the lineups that R8 gives after the substitution.
-pub spec fn Lineups.follow(self, before: Lineups, sub: Substitution) -> Bool {
+// These are the lineups that R8 gives after the move.
+pub spec fn Lineups.follow(self, before: Lineups, move: Move) -> Bool {
   every team: Team {
-    every name: Text {
+    @of(team).size == before.of(team).size and every name: Text {
       @of(team).has(name)
-        == if team == sub.team and rules.takes_effect(before.of(team), sub) {
-          name == sub.entering or (name != sub.leaving and before.of(team).has(name))
+        == if team == move.team() and rules.takes_effect(before.of(team), move) {
+          match move {
+            :swap(sub) =>
+              name == sub.entering or (name != sub.leaving and before.of(team).has(name))
+            :check(check) => check.players.has(name)
+          }
         } else {
           before.of(team).has(name)
         }
@@ -86,18 +105,18 @@ pub fn Lineups.has(self, team: Team, player: Text) -> Bool {
   }
 }
 
-pub fn Lineups.after(self, sub: Substitution) -> Lineups {
-  claim result.follow(self, sub)
+pub fn Lineups.after(self, move: Move) -> Lineups {
+  claim result.follow(self, move)
   claim if @is_legal() { result.is_legal() }
 
-  match sub.team {
-    :home => Lineups(substitute(@home, sub.leaving, sub.entering).1, @away)
-    :away => Lineups(@home, substitute(@away, sub.leaving, sub.entering).1)
+  match move.team() {
+    :home => Lineups(lineup_after(@home, move), @away)
+    :away => Lineups(@home, lineup_after(@away, move))
   }
 }
 
 test "lineups are equal if they have the same players" {
-  swapped =
-    Lineups(["a", "b"], ["a", "y"]).after(Substitution { team: :home, leaving: "a", entering: "c" })
+  sub = Substitution { team: :home, leaving: "a", entering: "c" }
+  swapped = Lineups(["a", "b"], ["a", "y"]).after(:swap(sub))
   expect swapped == Lineups(["b", "c"], ["y", "a"])
 }

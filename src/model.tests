@@ -4,15 +4,23 @@
 pub data Starters { home: List<Text>, away: List<Text> }
 pub data ShotPut { id: Text, time: Int, is_home: Bool, player: Text, points: Int }
 pub data SubPut { id: Text, time: Int, is_home: Bool, leaving: Text, entering: Text }
+pub data FloorPut { id: Text, time: Int, is_home: Bool, names: List<Text> }
 
-pub type Step = tick(Int) | shot(ShotPut) | sub(SubPut) | void_shot(Text) | void_sub(Text)
+pub type Step =
+  | tick(Int)
+  | shot(ShotPut)
+  | sub(SubPut)
+  | floor(FloorPut)
+  | void_shot(Text)
+  | void_sub(Text)
 
-type Item = shot(ShotPut) | sub(SubPut)
+type Item = shot(ShotPut) | sub(SubPut) | floor(FloorPut)
 
 fn Item.key(self) -> (Text, Text) {
   match self {
     :shot(shot) => ("shot", shot.id)
     :sub(sub) => ("sub", sub.id)
+    :floor(floor) => ("sub", floor.id)
   }
 }
 
@@ -20,7 +28,14 @@ fn Item.time(self) -> Int {
   match self {
     :shot(shot) => shot.time
     :sub(sub) => sub.time
+    :floor(floor) => floor.time
   }
+}
+
+table Item.rank(self) -> Int {
+  :shot(_)  => 1
+  :sub(_)   => 2
+  :floor(_) => 3
 }
 
 pub fn letter(is_home: Bool) -> Text {
@@ -45,6 +60,7 @@ pub fn Model.handle(edit self, step: Step) -> Text {
     :tick(time) => @watermark = max(@watermark, time)
     :shot(shot) => @put(:shot(shot))
     :sub(sub) => @put(:sub(sub))
+    :floor(floor) => @put(:floor(floor))
     :void_shot(id) => @void(("shot", id))
     :void_sub(id) => @void(("sub", id))
   }
@@ -122,10 +138,11 @@ pub fn Model.walk(self) -> Walk {
   for name in @starters.home { walk.players[("H", name)] = Player { is_on_floor: true } }
   for name in @starters.away { walk.players[("A", name)] = Player { is_on_floor: true } }
 
-  for item in @book.sorted_by(each => (each.time(), each is :sub(_), each.key().1)) {
+  for item in @book.sorted_by(each => (each.time(), each.rank(), each.key().1)) {
     match item {
       :shot(shot) => walk.shoot(shot)
       :sub(sub) => walk.swap(sub)
+      :floor(floor) => walk.confirm(floor, @starters.home.size)
     }
   }
 
@@ -156,12 +173,25 @@ fn Walk.swap(edit self, sub: SubPut) {
   }
 }
 
+fn Walk.confirm(edit self, floor: FloorPut, starter_count: Int) {
+  if floor.names.size != starter_count {
+    @skipped.push(floor.id)
+    return
+  }
+
+  team = letter(floor.is_home)
+  for name in @lineup(team) { @players[(team, name)].is_on_floor = false }
+  for name in floor.names {
+    @players.get_or_insert((team, name), Player {}).is_on_floor = true
+  }
+}
+
 pub const feed_names: List<Text> = ["clock", "shot", "sub"]
 
 // `states` and `failures` have an item for each feed.
 pub fn Model.summary(self, states: [Text], failures: [Int]) -> Text {
   var lines = ""
-  for item in @waiting.sorted_by(each => (each is :sub(_), each.time(), each.key().1)) {
+  for item in @waiting.sorted_by(each => (each is not :shot(_), each.time(), each.key().1)) {
     lines += "HELD {item.key().0} {item.key().1}\n"
   }
 
@@ -190,6 +220,7 @@ pub fn Step.words(self) -> (Text, Text) {
     :tick(time) => ("clock", "tick {time}")
     :shot(s) => ("shot", "put {s.id} {s.time} {letter(s.is_home)} {s.player} {s.points}")
     :sub(s) => ("sub", "put {s.id} {s.time} {letter(s.is_home)} {s.leaving} {s.entering}")
+    :floor(f) => ("sub", "floor {f.id} {f.time} {letter(f.is_home)} {f.names.join(" ")}")
     :void_shot(id) => ("shot", "void {id}")
     :void_sub(id) => ("sub", "void {id}")
   }

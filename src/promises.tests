@@ -115,13 +115,12 @@ fn model_of_book(run: Run, starters: Starters) -> Model {
   }
 
   for event in run.joiner.book.subs.events() {
-    _ = plain.handle(:sub(model.SubPut {
-      id: event.place.id,
-      time: event.place.time,
-      is_home: event.play.team is :home,
-      leaving: event.play.leaving,
-      entering: event.play.entering,
-    }))
+    (id, time, is_home) = (event.place.id, event.place.time, event.play.team() is :home)
+    _ = plain.handle(match event.play {
+      :swap(sub) =>
+        :sub(model.SubPut { id, time, is_home, leaving: sub.leaving, entering: sub.entering })
+      :check(check) => :floor(model.FloorPut { id, time, is_home, names: check.players })
+    })
   }
 
   _ = plain.end_clock()

@@ -1,29 +1,31 @@
 // R8 and R12 in the spec's words, for claims to use. None of this is built, and it calls none of
 // the code that it judges.
-import ./game { Event, Shot, Substitution, Team }
+import ./game { Event, Move, Shot, Team }
 import ./tally { Happening }
 
-pub spec fn takes_effect(floor: [Text], sub: Substitution) -> Bool {
-  floor.has(sub.leaving) and not floor.has(sub.entering)
+// `floor` is as large as the team's starters, as `floor_after` claims.
+pub spec fn takes_effect(floor: [Text], move: Move) -> Bool {
+  match move {
+    :swap(sub) => floor.has(sub.leaving) and not floor.has(sub.entering)
+    :check(check) => check.players.size == floor.size
+  }
 }
 
-// Who is on the floor for a team after these substitutions, in no particular order.
-pub spec fn floor_after(starters: [Text], team: Team, subs: [Event<Substitution>]) -> [Text] {
+// Who is on the floor for a team after these moves, in no particular order.
+pub spec fn floor_after(starters: [Text], team: Team, subs: [Event<Move>]) -> [Text] {
   claim result.size == starters.size
 
   last = subs.last() else return starters
   floor = floor_after(starters, team, subs[..subs.size - 1])
-  if last.play.team != team or not takes_effect(floor, last.play) { return floor }
-  floor.map(name => if name == last.play.leaving { last.play.entering } else { name })
+  if last.play.team() != team or not takes_effect(floor, last.play) { return floor }
+  match last.play {
+    :swap(sub) => floor.map(name => if name == sub.leaving { sub.entering } else { name })
+    :check(check) => check.players
+  }
 }
 
-// Who is on the floor for a shot at this time. It comes before the substitutions of its second.
-pub spec fn floor_at(
-  starters: [Text],
-  team: Team,
-  subs: [Event<Substitution>],
-  time: Int,
-) -> [Text] {
+// Who is on the floor for a shot at this time. It comes before the moves of its second.
+pub spec fn floor_at(starters: [Text], team: Team, subs: [Event<Move>], time: Int) -> [Text] {
   floor_after(starters, team, subs.filter(sub => sub.place.time < time))
 }
 
@@ -31,11 +33,11 @@ pub spec fn score(team: Team, shots: [Event<Shot>]) -> Int {
   shots.sum(shot => if shot.play.team == team { shot.play.points } else { 0 })
 }
 
-// The IDs of the substitutions that are refused, in order.
-pub spec fn refused_ids(home: [Text], away: [Text], subs: [Event<Substitution>]) -> [Text] {
+// The IDs of the moves that are refused, in order.
+pub spec fn refused_ids(home: [Text], away: [Text], subs: [Event<Move>]) -> [Text] {
   last = subs.last() else return []
   earlier = subs[..subs.size - 1]
-  floor = match last.play.team {
+  floor = match last.play.team() {
     :home => floor_after(home, :home, earlier)
     :away => floor_after(away, :away, earlier)
   }
@@ -44,7 +46,7 @@ pub spec fn refused_ids(home: [Text], away: [Text], subs: [Event<Substitution>])
     + if takes_effect(floor, last.play) { [] } else { [last.place.id] }
 }
 
-// Game order is by time, then shots before substitutions, then by ID.
+// Game order is by time, then shots, substitutions, floor checks, then by ID.
 pub spec fn comes_before(earlier: Happening, later: Happening) -> Bool {
   match (earlier, later) {
     (:shot(a), :shot(b)) => a.place < b.place
@@ -65,7 +67,7 @@ pub spec fn shots_in(game: [Happening]) -> [Event<Shot>] {
   shots_in(game[..game.size - 1]) + if last is :shot(shot) { [shot] } else { [] }
 }
 
-pub spec fn subs_in(game: [Happening]) -> [Event<Substitution>] {
+pub spec fn subs_in(game: [Happening]) -> [Event<Move>] {
   last = game.last() else return []
   subs_in(game[..game.size - 1]) + if last is :sub(sub) { [sub] } else { [] }
 }
@@ -92,14 +94,21 @@ pub spec fn plus_minus(starters: [Text], team: Team, name: Text, game: [Happenin
     + if last is :shot(shot) and is_on_floor { swing(team, shot.play) } else { 0 }
 }
 
+spec fn brings_in(move: Move, name: Text) -> Bool {
+  match move {
+    :swap(sub) => sub.entering == name
+    :check(check) => check.players.has(name)
+  }
+}
+
 // The summary lists every starter, every shooter and everyone who was brought in.
 pub spec fn is_listed(starters: [Text], team: Team, name: Text, game: [Happening]) -> Bool {
   last = game.last() else return starters.has(name)
   earlier = game[..game.size - 1]
   is_listed(starters, team, name, earlier) or match last {
     :shot(shot) => shot.play.team == team and shot.play.player == name
-    :sub(sub) => sub.play.team == team
-      and sub.play.entering == name
+    :sub(sub) => sub.play.team() == team
+      and brings_in(sub.play, name)
       and takes_effect(floor_after(starters, team, subs_in(earlier)), sub.play)
   }
 }

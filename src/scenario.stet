@@ -1,7 +1,7 @@
 // Reads and checks a scenario file.
 import ./buffer { Capacity }
 import ./feeds { Feed, Message }
-import ./game { Event, GameTime, Place, Points, Shot, Substitution, Team }
+import ./game { Event, FloorCheck, GameTime, Move, Place, Points, Shot, Substitution, Team }
 import ./health { Policy, Retries }
 import ./lineup { Lineups, is_distinct }
 import ./playback { Outcome, Script, Step }
@@ -133,7 +133,11 @@ fn parse_message(feed: Feed, fields: [Str]) -> Message {
         entering: parse_name(entering),
       }
 
-      :sub(:put(Event { place: parse_place(id, time), play }))
+      :sub(:put(Move.swap(play).event(parse_time(time), parse_name(id))))
+    }
+    (:sub, ["floor", id, time, team, ..]) => {
+      play = FloorCheck(parse_team(team), parse_lineup(fields[4..]))
+      :sub(:put(Move.check(play).event(parse_time(time), parse_name(id))))
     }
     (:shot, ["void", id]) => :shot(:void(parse_name(id)))
     (:sub, ["void", id]) => :sub(:void(parse_name(id)))

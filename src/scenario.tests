@@ -36,7 +36,7 @@ test "each feed gets its own steps, in file order" {
 
   sub = Event {
     place: Place { time: 0, id: "u" },
-    play: Substitution { team: :home, leaving: "a", entering: "b" },
+    play: Move.swap(Substitution { team: :home, leaving: "a", entering: "b" }),
   }
 
   with Cues = copy scenario.script {
@@ -99,6 +99,15 @@ const bad_steps: List<Text> = [
   "sub 0 put u 36001 H a b",
   "sub 0 put u 1 H a b c",
   "sub 0 put u 1 H a b!",
+  "sub 0 floor f 1 H",
+  "sub 0 floor f 1 H a b a",
+  "sub 0 floor f 1 H a b c d e f",
+  "sub 0 floor f 1 H a,b",
+  "sub 0 floor f 1 X a",
+  "sub 0 floor f 36001 H a",
+  "sub 0 floor f! 1 H a",
+  "shot 0 floor f 1 H a",
+  "clock 0 floor f 1 H a",
   "sub 0 void {"u".repeat(33)}",
 ]
 

@@ -8,7 +8,13 @@ import ./tally { Players }
 pub fn text(run: Run) -> Text {
   var lines = ""
   for shot in run.joiner.waiting_shots.events { lines.add("HELD shot {shot.place.id}\n") }
-  for sub in run.joiner.waiting_subs.events { lines.add("HELD sub {sub.place.id}\n") }
+
+  // Moves wait in game order, but are listed with both kinds mixed.
+  for (_, id) in run.joiner.waiting_subs.events
+      .map(sub => (sub.place.time, sub.place.id))
+      .sorted() {
+    lines.add("HELD sub {id}\n")
+  }
 
   box = run.joiner.book.box_score()
   for id in box.skipped { lines.add("SKIPPED {id}\n") }

@@ -1,10 +1,10 @@
 // The box score: what each player scored, and how their team did while they played (R12).
-import ./game { Event, Score, Shot, Substitution, Team }
+import ./game { Event, FloorCheck, Move, Score, Shot, Substitution, Team }
 import ./lineup { Verdict, is_distinct }
 import ./rules
 
 // An event of either feed.
-pub type Happening = shot(Event<Shot>) | sub(Event<Substitution>)
+pub type Happening = shot(Event<Shot>) | sub(Event<Move>)
 
 pub data Figures { points: Int = 0, plus_minus: Int = 0 }
 
@@ -15,7 +15,7 @@ pub data BoxScore {
   score: Score,
   home: Players,
   away: Players,
-  skipped: List<Text>,  // The IDs of the refused substitutions, in game order.
+  skipped: List<Text>,  // The IDs of the refused moves, in game order.
 }
 
 pub spec fn points_for(team: Team, happening: Happening) -> Int {
@@ -100,7 +100,7 @@ fn Side.credit(edit self, player: Text, lead: Int) {
 }
 
 fn Side.substitute(edit self, sub: Substitution, lead: Int) -> Verdict {
-  claim (result == :allowed) == rules.takes_effect(old @floor, sub)
+  claim (result == :allowed) == rules.takes_effect(old @floor, :swap(sub))
   claim if result == :refused { identical(self, old self) }
   claim if result == :allowed {
     @floor == (old @floor).map(name => if name == sub.leaving { sub.entering } else { name })
@@ -125,15 +125,16 @@ fn Side.substitute(edit self, sub: Substitution, lead: Int) -> Verdict {
   verdict
 }
 
-// Ends the game, which takes everyone off the floor.
-fn Side.finish(take self, lead: Int) -> Players {
-  claim total_points(result) == total_points(old @players)
-  claim total_plus_minus(result) == total_plus_minus(old @players) + old @floor.size * lead
-  claim if is_distinct(old @floor) {
+// Credits everyone on the floor alike.
+fn Side.credit_floor(edit self, lead: Int) {
+  claim @floor == old @floor
+  claim total_points(@players) == total_points(old @players)
+  claim total_plus_minus(@players) == total_plus_minus(old @players) + @floor.size * lead
+  claim if is_distinct(@floor) {
     every name: Text {
-      result.has(name) == (old self).lists(name)
-        and points_of(result, name) == points_of(old @players, name)
-        and plus_minus_of(result, name) == (old self).plus_minus(name, lead)
+      @players.has(name) == (old self).lists(name)
+        and points_of(@players, name) == points_of(old @players, name)
+        and plus_minus_of(@players, name) == (old self).plus_minus(name, lead)
     }
   }
 
@@ -150,7 +151,41 @@ fn Side.finish(take self, lead: Int) -> Players {
 
     @credit(player, lead)
   }
+}
 
+fn Side.check(edit self, check: FloorCheck, lead: Int) -> Verdict {
+  claim (result == :allowed) == rules.takes_effect(old @floor, :check(check))
+  claim if result == :refused { identical(self, old self) } else { @floor == check.players }
+  claim total_points(@players) == total_points(old @players)
+  claim total_plus_minus(@players) == total_plus_minus(old @players)
+  claim if is_distinct(old @floor) {
+    every name: Text {
+      @lists(name) == ((old self).lists(name) or (result == :allowed and check.players.has(name)))
+        and points_of(@players, name) == points_of(old @players, name)
+        and @plus_minus(name, lead) == (old self).plus_minus(name, lead)
+    }
+  }
+
+  verdict = lineup.judge_check(@floor, check.players)
+  if verdict is :allowed {
+    @credit_floor(lead)
+    @floor = check.players
+    @credit_floor(-lead)
+  }
+
+  verdict
+}
+
+fn Side.apply(edit self, move: Move, lead: Int) -> Verdict {
+  match move {
+    :swap(sub) => @substitute(sub, lead)
+    :check(check) => @check(check, lead)
+  }
+}
+
+// Ends the game, which takes everyone off the floor.
+fn Side.finish(take self, lead: Int) -> Players {
+  @credit_floor(lead)
   @players
 }
 
@@ -196,9 +231,9 @@ pub fn tally(home_starters: [Text], away_starters: [Text], game: [Happening]) ->
         }
       }
       :sub(event) => {
-        verdict = match event.play.team {
-          :home => home.substitute(event.play, score.home - score.away)
-          :away => away.substitute(event.play, score.away - score.home)
+        verdict = match event.play.team() {
+          :home => home.apply(event.play, score.home - score.away)
+          :away => away.apply(event.play, score.away - score.home)
         }
 
         if verdict is :refused { skipped.push(event.place.id) }

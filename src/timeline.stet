@@ -15,7 +15,7 @@ pub type Listed<Play, State> = sorted.Entry<Place, Entry<Play, State>>
 
 pub type Timeline<Play, State> {
   pub readonly entries: Entries<Play, State>,
-  times: Map<Text, GameTime>,  // Each ID's time, by which its entry is found.
+  times: Map<Text, (GameTime, Bool)>,  // The rest of each ID's place, to find its entry.
   // The first event at or after each of these places may have the wrong state. If it does, so may
   // the one after it, and so on.
   pub readonly unsettled: List<Place>,
@@ -26,7 +26,7 @@ pub type Timeline<Play, State> {
 
   // `entries` and `times` agree, so an ID has at most one event (R4), and it can always be found.
   claim every place: Place {
-    (@entries.value_of(place) is not none) == (@times.get(place.id) == place.time)
+    (@entries.value_of(place) is not none) == (@times.get(place.id) == (place.time, place.is_check))
   }
 
   // No edit goes unnoted, and only `settle` gives an entry a state.
@@ -72,7 +72,7 @@ pub fn Timeline.put<Play: Equal, State>(edit self, take event: Event<Play>) {
   if @entries.get(place) is some(entry) and entry.play == play { return }
   _ = @remove(place.id)
   @unsettle(place)
-  @times[place.id] = place.time
+  @times[place.id] = (place.time, place.is_check)
   _ = @entries.put(place, Entry { play, state: none })
 }
 
@@ -85,8 +85,8 @@ pub fn Timeline.remove<Play: Equal, State>(edit self, id: Str) -> Bool {
     @play_at(place) == if place.id == id { none } else { (old self).play_at(place) }
   }
 
-  time = @times.swap_remove(id) else return false
-  place = Place { time, id }
+  (time, is_check) = @times.swap_remove(id) else return false
+  place = Place { time, is_check, id }
   _ = @entries.remove(place)
   @unsettled.push(place)
   true

@@ -28,7 +28,7 @@ proof fn scores_are_true(book: Book, count: Int) {
   if count > 0 { scores_are_true(book, count - 1) }
 }
 
-proof fn earlier_subs_come_first(subs: [Event<Substitution>], time: Int, count: Int) {
+proof fn earlier_subs_come_first(subs: [Event<Move>], time: Int, count: Int) {
   require 0 <= count <= subs.size
     and every i, sub in subs { (i < count) == (sub.place.time < time) }
   claim subs.filter(sub => sub.place.time < time) == subs[..count]
@@ -61,7 +61,7 @@ proof fn totals_are_of_shots(happenings: [Happening], team: Team, name: Text) {
   }
 }
 
-// In game order, the substitutions before a shot are those of earlier seconds.
+// In game order, the moves before a shot are those of earlier seconds.
 proof fn subs_before_shot(happenings: [Happening], at: Int, time: Int, count: Int) {
   require rules.is_in_game_order(happenings)
     and 0 <= at < happenings.size
@@ -77,7 +77,7 @@ spec fn swing_on_floor(
   starters: [Text],
   team: Team,
   name: Text,
-  subs: [Event<Substitution>],
+  subs: [Event<Move>],
   shot: Event<Shot>,
 ) -> Int {
   if rules.floor_at(starters, team, subs, shot.place.time).has(name) {

@@ -11,7 +11,7 @@ spec fn notes_changes(starts: [Place], was: Subs, now: Subs) -> Bool {
 }
 
 proof fn lineups_are_right(
-  was: Timeline<Substitution, Frozen<Lineups>>,
+  was: Timeline<Move, Frozen<Lineups>>,
   now: Subs,
   starters: Frozen<Lineups>,
   count: Int,
@@ -83,12 +83,12 @@ proof fn rows_are_right(
   prove lineups_at(to.time, subs, starters) == lineups_at(to.time, old_subs, starters)
 }
 
-// `game` has the first shots and substitutions in game order, and the next of each comes later.
+// `game` has the first shots and moves in game order, and the next of each comes later.
 spec fn is_merged(
   game: [Happening],
   shots: [Event<Shot>],
   next_shot: Int,
-  subs: [Event<Substitution>],
+  subs: [Event<Move>],
   next_sub: Int,
 ) -> Bool {
   0 <= next_shot <= shots.size
