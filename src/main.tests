@@ -332,6 +332,42 @@ test "a feed that's down has its events released or held like any other" with sc
   )
 }
 
+test "a floor check mends the lineup, and the summary says what it changed" with scenarios {
+  expect_run(
+    file: """
+      starters H a b
+      starters A x y
+      shot 300 put s1 10 H a 2
+      shot 0 put s2 30 H c 3
+      shot 0 put s3 50 H d 2
+      sub 700 put u2 40 H c d
+      sub 0 floor q1 20 H c b
+      sub 0 floor q2 20 A y x
+      sub 0 put u1 5 H b e
+      """,
+    output: """
+      SHOT s1 1 10 H a 2 2-0 a,b x,y
+      SHOT s2 1 30 H c 3 5-0 a,b x,y off
+      SHOT s3 1 50 H d 2 7-0 a,b x,y off
+      REVISE s2 2 30 H c 3 5-0 b,c x,y
+      REVISE s3 2 50 H d 2 7-0 b,d x,y
+      REVISE s1 2 10 H a 2 2-0 a,e x,y
+      CHANGED q1 20 H a,e b,c
+      PLAYER H a 2 +2
+      PLAYER H b 0 +5
+      PLAYER H c 3 +3
+      PLAYER H d 2 +2
+      PLAYER H e 0 +2
+      PLAYER A x 0 -7
+      PLAYER A y 0 -7
+      FINAL 7-0
+      FEED clock ended 0
+      FEED shot ended 0
+      FEED sub ended 0
+      """,
+  )
+}
+
 // The whole output, the exit code and the message are what the model of a run gives.
 fn expect_modeled_run(plan: Plan) {
   sim.set_max_delay(0ms)

@@ -124,6 +124,7 @@ pub data Player { is_on_floor: Bool = false, points: Int = 0, plus_minus: Int = 
 pub data Walk {
   rows: List<(Text, Text)> = [],  // Each shot's ID and row.
   skipped: List<Text> = [],
+  changed: List<Text> = [],                    // Each CHANGED line's fields.
   players: Map<(Text, Text), Player> = Map(),  // By team and name.
   home: Int = 0,
   away: Int = 0,
@@ -180,6 +181,12 @@ fn Walk.confirm(edit self, floor: FloorPut, starter_count: Int) {
   }
 
   team = letter(floor.is_home)
+  gone = Set.of(@lineup(team)).difference(Set.of(floor.names)).keys().sorted().join(",")
+  come = Set.of(floor.names).difference(Set.of(@lineup(team))).keys().sorted().join(",")
+  if come != "" {
+    @changed.push("{floor.id} {floor.time} {team} {gone} {come}")
+  }
+
   for name in @lineup(team) { @players[(team, name)].is_on_floor = false }
   for name in floor.names {
     @players.get_or_insert((team, name), Player {}).is_on_floor = true
@@ -197,6 +204,7 @@ pub fn Model.summary(self, states: [Text], failures: [Int]) -> Text {
 
   walk = @walk()
   for id in walk.skipped { lines += "SKIPPED {id}\n" }
+  for fields in walk.changed { lines += "CHANGED {fields}\n" }
   for team in ["H", "A"] {
     for (_, name) in walk.players.keys().filter(key => key.0 == team).sorted() {
       player = walk.players[(team, name)]

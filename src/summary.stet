@@ -3,7 +3,7 @@ import ./feeds { Feed }
 import ./game { Team }
 import ./health { State }
 import ./run { Run }
-import ./tally { Players }
+import ./tally { Correction, Players }
 
 pub fn text(run: Run) -> Text {
   var lines = ""
@@ -18,6 +18,7 @@ pub fn text(run: Run) -> Text {
 
   box = run.joiner.book.box_score()
   for id in box.skipped { lines.add("SKIPPED {id}\n") }
+  for correction in box.corrections { add_correction(edit lines, correction) }
   add_players(edit lines, :home, box.home)
   add_players(edit lines, :away, box.away)
   lines.add("FINAL {box.score}\n")
@@ -28,6 +29,11 @@ pub fn text(run: Run) -> Text {
   }
 
   lines
+}
+
+fn add_correction(edit lines: Text, correction: Correction) {
+  Correction { place, team, left, came_on } = correction
+  lines.add("CHANGED {place.id} {place.time} {team.letter} {left.join(",")} {came_on.join(",")}\n")
 }
 
 fn add_players(edit lines: Text, team: Team, players: Players) {
