@@ -202,6 +202,10 @@ fn Book.settle_lineups(edit self) {
   }
 }
 
+pub fn Book.lineups_for_shot(self, time: GameTime) -> Frozen<Lineups> {
+  timeline.state_before(@subs.entries, start_of(time)) else @starters
+}
+
 fn Book.in_game_order(self) -> List<Happening> {
   claim rules.shots_in(result) == @shots.listed_events()
   claim rules.subs_in(result) == @subs.listed_events()

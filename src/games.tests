@@ -108,6 +108,7 @@ pub fn Game.troubled_plan(self, seed: u64, spread: Int) -> Plan {
     retries: rng.below(4),
     backoff: beat * rng.below(spread),
     stop: if rng.below(2) == 0 { beat * rng.below(spread * @steps.size / 3 + 1) } else { none },
+    reports_minutes: rng.below(2) == 0,
   }
 }
 

@@ -2,13 +2,14 @@
 import ./book { Book }
 import ./buffer { Buffer, Capacity, Watermark }
 import ./feeds { Change, Feed, Message }
-import ./game { Event, Place, Shot, Move }
+import ./game { Event, GameTime, Move, Place, Shot }
 import ./lineup { Lineups }
 import ./log { GameLog }
 import ./timeline { Timeline }
 
 pub type Joiner {
   pub readonly watermark: Watermark,
+  pub readonly highest_tick: GameTime = 0,  // Unlike the watermark, it ignores the clock's end.
   pub readonly waiting_shots: Buffer<Shot>,
   pub readonly waiting_subs: Buffer<Move>,
   pub readonly book: Book,
@@ -123,6 +124,11 @@ pub fn Joiner.has_room(self, feed: Feed) -> Bool {
   }
 }
 
+// R13
+pub fn Joiner.game_length(self) -> GameTime {
+  max(@highest_tick, max(@book.shots.last_time(), @book.subs.last_time()))
+}
+
 // Returns the log lines that the message decides.
 pub fn Joiner.handle(edit self, feed: Feed, take message: Message) -> Text {
   proved require feed.can_send(message) and @has_room(feed)
@@ -156,7 +162,10 @@ pub fn Joiner.handle(edit self, feed: Feed, take message: Message) -> Text {
 
   var reached = @watermark
   match take message {
-    :tick(time) => reached = time
+    :tick(time) => {
+      reached = time
+      @highest_tick = max(@highest_tick, time)
+    }
     :end => if feed is :clock { reached = buffer.after_game }
     :shot(change) => {
       withdrawn = apply(change, @watermark, edit @waiting_shots, edit @book.shots)

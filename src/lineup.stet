@@ -96,6 +96,13 @@ pub fn Lineups.new(home: [Text], away: [Text]) -> Lineups {
   Lineups { home: home.sorted(), away: away.sorted() }
 }
 
+pub fn Lineups.names(self, team: Team) -> read List<Text> {
+  match team {
+    :home => @home
+    :away => @away
+  }
+}
+
 pub fn Lineups.has(self, team: Team, player: Text) -> Bool {
   claim result == @of(team).has(player)
 

@@ -29,7 +29,7 @@ fn load(path: Path) -> Scenario { scenario.parse(io.read(path)) }
 fn play(take given: Scenario) -> u8 {
   proved require given.starters.is_legal()
 
-  Scenario { starters, capacity, policy, script } = take given
+  Scenario { starters, capacity, policy, reports_minutes, script } = take given
   var run = Run(Joiner(starters, capacity), policy)
 
   // Unlike a print, `write_stdout` lets the calls under way go on while nobody reads the output.
@@ -37,7 +37,7 @@ fn play(take given: Scenario) -> u8 {
     readers.follow(edit run, lines => io.write_stdout(lines))
   }
 
-  io.write_stdout(summary.text(run))
+  io.write_stdout(summary.text(run, reports_minutes))
   report_ending(run)
 }
 

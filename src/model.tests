@@ -1,4 +1,4 @@
-// A slow, plain model of R3 to R12, written from the spec's words. It walks the whole book after
+// A slow, plain model of R3 to R14, written from the spec's words. It walks the whole book after
 // every message, and shares no code with the program.
 
 pub data Starters { home: List<Text>, away: List<Text> }
@@ -45,6 +45,7 @@ pub fn letter(is_home: Bool) -> Text {
 pub type Model {
   starters: Starters,
   watermark: Int = -1,
+  highest_tick: Int = 0,
   waiting: List<Item> = [],
   book: List<Item> = [],
   printed: List<(Text, Text)> = [],  // Each log line's ID, and its row or "VOID".
@@ -57,7 +58,10 @@ pub fn Model.waiting_count(self, feed: Str) -> Int { @waiting.count(item => item
 // Returns the log lines.
 pub fn Model.handle(edit self, step: Step) -> Text {
   match step {
-    :tick(time) => @watermark = max(@watermark, time)
+    :tick(time) => {
+      @watermark = max(@watermark, time)
+      @highest_tick = max(@highest_tick, time)
+    }
     :shot(shot) => @put(:shot(shot))
     :sub(sub) => @put(:sub(sub))
     :floor(floor) => @put(:floor(floor))
@@ -121,11 +125,15 @@ fn Model.print(edit self, id: Text, row: Text) -> Int {
 
 pub data Player { is_on_floor: Bool = false, points: Int = 0, plus_minus: Int = 0 }
 
+pub data Unit { seconds: Int = 0, scored: Int = 0, conceded: Int = 0 }
+
 pub data Walk {
   rows: List<(Text, Text)> = [],  // Each shot's ID and row.
   skipped: List<Text> = [],
   changed: List<Text> = [],                    // Each CHANGED line's fields.
   players: Map<(Text, Text), Player> = Map(),  // By team and name.
+  units: Map<(Text, Text), Unit> = Map(),      // By team and names.
+  now: Int = 0,
   home: Int = 0,
   away: Int = 0,
 }
@@ -134,12 +142,24 @@ fn Walk.lineup(self, team: Text) -> List<Text> {
   @players.keys().filter(key => key.0 == team and @players[key].is_on_floor).map(key => key.1)
 }
 
+fn Walk.names(self, team: Text) -> Text { @lineup(team).sorted().join(",") }
+
+fn Walk.play_until(edit self, time: Int) {
+  if time <= @now { return }
+  for team in ["H", "A"] {
+    @units.get_or_insert((team, @names(team)), Unit {}).seconds += time - @now
+  }
+
+  @now = time
+}
+
 pub fn Model.walk(self) -> Walk {
   var walk = Walk {}
   for name in @starters.home { walk.players[("H", name)] = Player { is_on_floor: true } }
   for name in @starters.away { walk.players[("A", name)] = Player { is_on_floor: true } }
 
   for item in @book.sorted_by(each => (each.time(), each.rank(), each.key().1)) {
+    walk.play_until(item.time())
     match item {
       :shot(shot) => walk.shoot(shot)
       :sub(sub) => walk.swap(sub)
@@ -147,6 +167,7 @@ pub fn Model.walk(self) -> Walk {
     }
   }
 
+  walk.play_until(@highest_tick)
   walk
 }
 
@@ -157,9 +178,11 @@ fn Walk.shoot(edit self, shot: ShotPut) {
   for name in @lineup(team) { @players[(team, name)].plus_minus += shot.points }
   other = letter(not shot.is_home)
   for name in @lineup(other) { @players[(other, name)].plus_minus -= shot.points }
+  @units.get_or_insert((team, @names(team)), Unit {}).scored += shot.points
+  @units.get_or_insert((other, @names(other)), Unit {}).conceded += shot.points
 
   var row = "{shot.time} {team} {shot.player} {shot.points} {@home}-{@away}"
-  row += " {@lineup("H").sorted().join(",")} {@lineup("A").sorted().join(",")}"
+  row += " {@names("H")} {@names("A")}"
   if not @lineup(team).has(shot.player) { row += " off" }
   @rows.push((shot.id, row))
 }
@@ -193,10 +216,22 @@ fn Walk.confirm(edit self, floor: FloorPut, starter_count: Int) {
   }
 }
 
+fn clock(seconds: Int) -> Text { "{seconds / 60}:{seconds % 60 / 10}{seconds % 10}" }
+
+fn Walk.minutes(self) -> Text {
+  var lines = ""
+  for key in @units.keys().sorted_by(each => (each.0 == "A", -@units[each].seconds, each.1)) {
+    unit = @units[key]
+    lines += "UNIT {key.0} {key.1} {clock(unit.seconds)} {unit.scored} {unit.conceded}\n"
+  }
+
+  lines
+}
+
 pub const feed_names: List<Text> = ["clock", "shot", "sub"]
 
 // `states` and `failures` have an item for each feed.
-pub fn Model.summary(self, states: [Text], failures: [Int]) -> Text {
+pub fn Model.summary(self, states: [Text], failures: [Int], reports_minutes: Bool) -> Text {
   var lines = ""
   for item in @waiting.sorted_by(each => (each is not :shot(_), each.time(), each.key().1)) {
     lines += "HELD {item.key().0} {item.key().1}\n"
@@ -213,6 +248,7 @@ pub fn Model.summary(self, states: [Text], failures: [Int]) -> Text {
     }
   }
 
+  if reports_minutes { lines += walk.minutes() }
   lines += "FINAL {walk.home}-{walk.away}\n"
   for index, feed in feed_names { lines += "FEED {feed} {states[index]} {failures[index]}\n" }
   lines

@@ -80,8 +80,13 @@ fn expect_whole_game(game: Game, failures: [Int], run: Run, log: Str) {
   for step in game.steps { _ = plain.handle(step) }
   _ = plain.end_clock()
 
-  expect last_rows(log) == Map.of_pairs(plain.walk().rows)                          // P4
-  expect summary.text(run) == plain.summary(["ended", "ended", "ended"], failures)  // P5
+  expect last_rows(log) == Map.of_pairs(plain.walk().rows)  // P4
+
+  // P5
+  for reports_minutes in [false, true] {
+    expect summary.text(run, reports_minutes)
+      == plain.summary(["ended", "ended", "ended"], failures, reports_minutes)
+  }
 }
 
 test "P4, P5: any delays and capacity give the same rows and summary" (

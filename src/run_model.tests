@@ -16,6 +16,7 @@ pub data Plan {
   retries: Int,
   backoff: Int,
   stop: Int?,
+  reports_minutes: Bool,
 }
 
 pub fn Plan.file(self) -> Text {
@@ -32,6 +33,7 @@ pub fn Plan.file(self) -> Text {
   }
 
   if @stop is some(stop) { file += "stop {stop}\n" }
+  if @reports_minutes { file += "report minutes\n" }
   file + "retries {@retries}\nbackoff {@backoff}\n"
 }
 
@@ -64,14 +66,14 @@ pub fn Plan.endings(self) -> List<Ending> {
   while not worlds.is_empty() {
     for world in replace(edit worlds, []) {
       if world.is_over() {
-        endings.push_unique(world.ending())
+        endings.push_unique(world.ending(self))
         continue
       }
 
       now = world.readers.filter_map(reader => reader.call?.ends_at).min()
         else panic("the clock has a call, or no buffer is full")
       if @stop is some(stop) and stop <= now {
-        endings.push_unique(world.ending())
+        endings.push_unique(world.ending(self))
         if stop < now { continue }
       }
 
@@ -130,10 +132,11 @@ fn World.end_call(edit self, plan: Plan, index: Int, outcome: Outcome) {
   }
 }
 
-fn World.ending(self) -> Ending {
+fn World.ending(self, plan: Plan) -> Ending {
   states = @readers.map(reader => reader.state.replace("live", "stopped"))
   Ending {
-    output: @log + @joined.summary(states, @readers.map(reader => reader.failures)),
+    output: @log
+      + @joined.summary(states, @readers.map(reader => reader.failures), plan.reports_minutes),
     exit_code: if states.has("down") { 1 } else if states.has("stopped") { 3 } else { 0 },
   }
 }

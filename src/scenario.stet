@@ -13,7 +13,13 @@ const max_name_size = 32
 const separators = ascii_set(" \t")
 const name_bytes = ascii_set_where(c => c is 'a'..='z' | 'A'..='Z' | '0'..='9' | '_' | '-')
 
-pub data Scenario { starters: Lineups, capacity: Capacity, policy: Policy, script: Script }
+pub data Scenario {
+  starters: Lineups,
+  capacity: Capacity,
+  policy: Policy,
+  reports_minutes: Bool,
+  script: Script,
+}
 
 pub type Malformed = line(Int) | starters
 
@@ -37,6 +43,7 @@ type Draft {
   retries: Retries? = none,
   backoff: Duration? = none,
   stop: Duration? = none,
+  reports_minutes: Bool? = none,
   script: Script = Script(),
 }
   claim if @home is some(names) { is_distinct(names) }
@@ -71,6 +78,7 @@ fn Draft.add_line(edit self, fields: [Str]) {
     ["timeout", ms] => set_once(edit @timeout, parse_ms(ms, at_least: 1))
     ["backoff", ms] => set_once(edit @backoff, parse_ms(ms))
     ["stop", ms] => set_once(edit @stop, parse_ms(ms))
+    ["report", "minutes"] => set_once(edit @reports_minutes, true)
     [name, ms, ..] => {
       feed = Feed.from_name(name) else fail BadLine {}
       @script.add_step(feed, Step {
@@ -101,6 +109,7 @@ fn Draft.finish(take self) -> Scenario {
       retries: @retries else defaults.retries,
       backoff: @backoff else defaults.backoff,
     },
+    reports_minutes: @reports_minutes else false,
     script: take @script,
   }
 }

@@ -4,7 +4,7 @@ const starters = "starters H a\nstarters A x\n"
 
 test "settings that are left out have their defaults" {
   scenario = parse(starters)
-  expect scenario.capacity == 64
+  expect scenario.capacity == 64 and not scenario.reports_minutes
   expect scenario.policy == Policy { timeout: 2000ms, retries: 2, backoff: 100ms }
   with Cues = copy scenario.script { expect Cues.stop_time() == forever }
 }
@@ -12,11 +12,11 @@ test "settings that are left out have their defaults" {
 test "settings may stand anywhere, with any spacing and either line end" {
   scenario = parse(
     "\tbuffer  010000\r\n\r\n \t\n  #note caf\u{e9}\nstarters A e d c b a\nclock 0 end\ntimeout\t1 \n"
-      + "retries 100\nbackoff 0\nstop {"0".repeat(40)}86400000\nstarters H a B _ - 0"
+      + "retries 100\nbackoff 0\nreport\tminutes\nstop {"0".repeat(40)}86400000\nstarters H a B _ - 0"
   )
 
   expect scenario.starters == Lineups(["-", "0", "B", "_", "a"], ["a", "b", "c", "d", "e"])
-  expect scenario.capacity == 10_000
+  expect scenario.capacity == 10_000 and scenario.reports_minutes
   expect scenario.policy == Policy { timeout: 1ms, retries: 100, backoff: 0ms }
   with Cues = copy scenario.script { expect Cues.stop_time() == 24h }
 }
@@ -66,6 +66,11 @@ const bad_settings: List<Text> = [
   "backoff 1.0",
   "stop 1_0",
   "stop 99999999999999999999",
+  "report",
+  "report Minutes",
+  "report points",
+  "report minutes minutes",
+  "report 0 end",
   "starters",
   "starters H",
   "starters h a",
@@ -125,6 +130,7 @@ test "a setting can't be repeated" {
     "retries 1",
     "backoff 1",
     "stop 1",
+    "report minutes",
   )
   expect parse("{line}\n{line}\n") fails Malformed.line(2)
 }

@@ -2,10 +2,11 @@
 import ./feeds { Feed }
 import ./game { Team }
 import ./health { State }
+import ./minutes { Units }
 import ./run { Run }
 import ./tally { Correction, Players }
 
-pub fn text(run: Run) -> Text {
+pub fn text(run: Run, reports_minutes: Bool) -> Text {
   var lines = ""
   for shot in run.joiner.waiting_shots.events { lines.add("HELD shot {shot.place.id}\n") }
 
@@ -21,6 +22,12 @@ pub fn text(run: Run) -> Text {
   for correction in box.corrections { add_correction(edit lines, correction) }
   add_players(edit lines, :home, box.home)
   add_players(edit lines, :away, box.away)
+  if reports_minutes {
+    for team in Team.all {
+      add_units(edit lines, team, minutes.units(run.joiner.book, team, run.joiner.game_length()))
+    }
+  }
+
   lines.add("FINAL {box.score}\n")
 
   for feed in Feed.all {
@@ -43,6 +50,24 @@ fn add_players(edit lines: Text, team: Team, players: Players) {
     sign = if figures.plus_minus > 0 { "+" } else { "" }
     lines.add("PLAYER {team.letter} {name} {figures.points} {sign}{figures.plus_minus}\n")
   }
+}
+
+fn add_units(edit lines: Text, team: Team, units: Units) {
+  var listed = units.map((names, unit) => (names.join(","), unit))
+  listed.sort_by(((names, unit)) => (-unit.played, names[..]))
+  for (names, unit) in listed {
+    played = played_text(unit.played)
+    lines.add("UNIT {team.letter} {names} {played} {unit.points_for} {unit.points_against}\n")
+  }
+}
+
+fn played_text(seconds: Int) -> Text { "{seconds / 60}:{(seconds % 60).zero_pad(2)}" }
+
+test played_text {
+  0      => "0:00"
+  7      => "0:07"
+  750    => "12:30"
+  36_000 => "600:00"
 }
 
 table final_state(state: State) -> Str {

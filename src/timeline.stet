@@ -327,6 +327,9 @@ fn store<Play: Equal, State: Copy + Equal>(
   }
 }
 
+// Returns 0 if there are no events.
+pub fn Timeline.last_time<Play, State>(self) -> GameTime { @entries.last()?.key.time else 0 }
+
 pub spec fn Timeline.listed_events<Play, State>(self) -> [Event<Play>] {
   @entries.entries().map(entry => Event { place: entry.key, play: entry.value.play })
 }
