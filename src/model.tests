@@ -123,7 +123,12 @@ fn Model.print(edit self, id: Text, row: Text) -> Int {
   @printed.count(line => line.0 == id)
 }
 
-pub data Player { is_on_floor: Bool = false, points: Int = 0, plus_minus: Int = 0 }
+pub data Player {
+  is_on_floor: Bool = false,
+  points: Int = 0,
+  plus_minus: Int = 0,
+  seconds: Int = 0,
+}
 
 pub data Unit { seconds: Int = 0, scored: Int = 0, conceded: Int = 0 }
 
@@ -148,6 +153,7 @@ fn Walk.play_until(edit self, time: Int) {
   if time <= @now { return }
   for team in ["H", "A"] {
     @units.get_or_insert((team, @names(team)), Unit {}).seconds += time - @now
+    for name in @lineup(team) { @players[(team, name)].seconds += time - @now }
   }
 
   @now = time
@@ -220,6 +226,10 @@ fn clock(seconds: Int) -> Text { "{seconds / 60}:{seconds % 60 / 10}{seconds % 1
 
 fn Walk.minutes(self) -> Text {
   var lines = ""
+  for key in @players.keys().sorted_by(each => (each.0 == "A", each.1)) {
+    lines += "TIME {key.0} {key.1} {clock(@players[key].seconds)}\n"
+  }
+
   for key in @units.keys().sorted_by(each => (each.0 == "A", -@units[each].seconds, each.1)) {
     unit = @units[key]
     lines += "UNIT {key.0} {key.1} {clock(unit.seconds)} {unit.scored} {unit.conceded}\n"

@@ -4,7 +4,7 @@ import ./game { Team }
 import ./health { State }
 import ./minutes { Units }
 import ./run { Run }
-import ./tally { Correction, Players }
+import ./tally { Correction, Figures, Players }
 
 pub fn text(run: Run, reports_minutes: Bool) -> Text {
   var lines = ""
@@ -20,12 +20,16 @@ pub fn text(run: Run, reports_minutes: Bool) -> Text {
   box = run.joiner.book.box_score()
   for id in box.skipped { lines.add("SKIPPED {id}\n") }
   for correction in box.corrections { add_correction(edit lines, correction) }
-  add_players(edit lines, :home, box.home)
-  add_players(edit lines, :away, box.away)
+  (home, away) = (by_name(box.home), by_name(box.away))
+  add_players(edit lines, :home, home)
+  add_players(edit lines, :away, away)
   if reports_minutes {
-    for team in Team.all {
-      add_units(edit lines, team, minutes.units(run.joiner.book, team, run.joiner.game_length()))
-    }
+    home_units = minutes.units(run.joiner.book, :home, run.joiner.game_length())
+    away_units = minutes.units(run.joiner.book, :away, run.joiner.game_length())
+    add_times(edit lines, :home, home, home_units)
+    add_times(edit lines, :away, away, away_units)
+    add_units(edit lines, :home, home_units)
+    add_units(edit lines, :away, away_units)
   }
 
   lines.add("FINAL {box.score}\n")
@@ -43,12 +47,23 @@ fn add_correction(edit lines: Text, correction: Correction) {
   lines.add("CHANGED {place.id} {place.time} {team.letter} {left.join(",")} {came_on.join(",")}\n")
 }
 
-fn add_players(edit lines: Text, team: Team, players: Players) {
+fn by_name(players: Players) -> List<(Text, Figures)> {
   var listed = players.map((name, figures) => (name, figures))
   listed.sort_by(((name, _)) => name[..])
+  listed
+}
+
+fn add_players(edit lines: Text, team: Team, listed: [(Text, Figures)]) {
   for (name, figures) in listed {
     sign = if figures.plus_minus > 0 { "+" } else { "" }
     lines.add("PLAYER {team.letter} {name} {figures.points} {sign}{figures.plus_minus}\n")
+  }
+}
+
+fn add_times(edit lines: Text, team: Team, listed: [(Text, Figures)], units: Units) {
+  times = minutes.player_times(units)
+  for (name, _) in listed {
+    lines.add("TIME {team.letter} {name} {played_text(times.get(name) else 0)}\n")
   }
 }
 
