@@ -2,6 +2,7 @@
 //
 // Joins a game's clock, shot and substitution feeds into one log, and then prints a summary.
 import io
+import tasks
 import ./feeds { Feed, Outside }
 import ./joiner { Joiner }
 import ./playback { Cues, Playback }
@@ -25,8 +26,7 @@ fn main() -> u8 {
 
 fn load(path: Path) -> Scenario { scenario.parse(io.read(path)) }
 
-// Returns the exit code.
-fn play(take given: Scenario) -> u8 {
+fn play(take given: Scenario) -> never {
   proved require given.starters.is_legal()
 
   Scenario { starters, capacity, policy, reports_minutes, script } = take given
@@ -37,9 +37,12 @@ fn play(take given: Scenario) -> u8 {
     readers.follow(edit run, lines => io.write_stdout(lines))
   }
 
-  io.write_stdout(summary.text(run, reports_minutes))
-  report_ending(run)
+  for part in summary.parts(run, reports_minutes) { io.write_stdout(part) }
+  exit(run)
 }
+
+// Quits while the run is still borrowed, since freeing a large book would only delay the exit (P6).
+fn exit(run: Run) -> never { tasks.quit(report_ending(run)) }
 
 fn report_ending(run: Run) -> u8 {
   states = Feed.all.map(feed => run.health(feed).state)

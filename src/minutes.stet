@@ -30,8 +30,8 @@ pub fn units(book: Book, team: Team, length: GameTime) -> Units {
 }
 
 // Each player's seconds on the floor. Those who are in no unit are left out.
-pub fn player_times(units: Units) -> Map<Text, Int> {
-  var times = Map<Text, Int>()
+pub fn player_times(units: Units) -> Map<Str, Int> {
+  var times = Map<Str, Int>()
   for names, unit in units {
     for name in names { times.get_or_insert(name, 0) += unit.played }
   }

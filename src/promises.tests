@@ -84,7 +84,7 @@ fn expect_whole_game(game: Game, failures: [Int], run: Run, log: Str) {
 
   // P5
   for reports_minutes in [false, true] {
-    expect summary.text(run, reports_minutes)
+    expect summary.parts(run, reports_minutes).join("")
       == plain.summary(["ended", "ended", "ended"], failures, reports_minutes)
   }
 }

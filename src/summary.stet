@@ -1,69 +1,114 @@
 // The lines that follow the log, however the run ends.
+import parallel
+import ./book { Book }
+import ./corrections
 import ./feeds { Feed }
 import ./game { Team }
 import ./health { State }
+import ./joiner { Joiner }
 import ./minutes { Units }
 import ./run { Run }
-import ./tally { Correction, Figures, Players }
+import ./tally { Figures, Players }
 
-pub fn text(run: Run, reports_minutes: Bool) -> Text {
+// Returns the summary in parts, to be written in order.
+//
+// A book of 100,000 floor checks can name half a million players, and make 90 MB of lines. To meet
+// P6 with that, the parts are worked out side by side, and aren't copied into one text.
+pub fn parts(run: Run, reports_minutes: Bool) -> List<Text> {
+  (box, (changed, units)) = parallel.both_complete(
+    () => run.joiner.book.box_score(),
+    () => parallel.both_complete(
+      () => changed_lines(run.joiner.book),
+      () => parallel.map(Team.all, team => if reports_minutes {
+        minutes.units(run.joiner.book, team, run.joiner.game_length())
+      } else {
+        Map()
+      }),
+    ),
+  )
+
+  (home, away) = parallel.both_complete(
+    () => team_lines(:home, box.home, units[Int(Team.home)], reports_minutes),
+    () => team_lines(:away, box.away, units[Int(Team.away)], reports_minutes),
+  )
+
+  [
+    held_lines(run.joiner),
+    box.skipped.map(id => "SKIPPED {id}\n").join(""),
+    changed,
+    take home.players,
+    take away.players,
+    take home.times,
+    take away.times,
+    take home.units,
+    take away.units,
+    "FINAL {box.score}\n",
+    feed_lines(run),
+  ]
+}
+
+fn held_lines(joiner: Joiner) -> Text {
   var lines = ""
-  for shot in run.joiner.waiting_shots.events { lines.add("HELD shot {shot.place.id}\n") }
+  for shot in joiner.waiting_shots.events { lines.add("HELD shot {shot.place.id}\n") }
 
   // Moves wait in game order, but are listed with both kinds mixed.
-  for (_, id) in run.joiner.waiting_subs.events
-      .map(sub => (sub.place.time, sub.place.id))
-      .sorted() {
-    lines.add("HELD sub {id}\n")
-  }
+  subs = joiner.waiting_subs.events.map(sub => (sub.place.time, sub.place.id)).sorted()
+  for (_, id) in subs { lines.add("HELD sub {id}\n") }
+  lines
+}
 
-  box = run.joiner.book.box_score()
-  for id in box.skipped { lines.add("SKIPPED {id}\n") }
-  for correction in box.corrections { add_correction(edit lines, correction) }
-  (home, away) = (by_name(box.home), by_name(box.away))
-  add_players(edit lines, :home, home)
-  add_players(edit lines, :away, away)
-  if reports_minutes {
-    home_units = minutes.units(run.joiner.book, :home, run.joiner.game_length())
-    away_units = minutes.units(run.joiner.book, :away, run.joiner.game_length())
-    add_times(edit lines, :home, home, home_units)
-    add_times(edit lines, :away, away, away_units)
-    add_units(edit lines, :home, home_units)
-    add_units(edit lines, :away, away_units)
-  }
-
-  lines.add("FINAL {box.score}\n")
-
-  for feed in Feed.all {
-    health = run.health(feed)
-    lines.add("FEED {feed.name} {final_state(health.state)} {health.failures}\n")
+fn changed_lines(book: Book) -> Text {
+  var lines = ""
+  for each in corrections.find(book) {
+    lines.add("CHANGED {each.place.id} {each.place.time} {each.team.letter} ")
+    lines.add("{each.left().join(",")} {each.came_on().join(",")}\n")
   }
 
   lines
 }
 
-fn add_correction(edit lines: Text, correction: Correction) {
-  Correction { place, team, left, came_on } = correction
-  lines.add("CHANGED {place.id} {place.time} {team.letter} {left.join(",")} {came_on.join(",")}\n")
+data TeamLines { players: Text = "", times: Text = "", units: Text = "" }
+
+fn team_lines(team: Team, players: Players, units: Units, reports_minutes: Bool) -> TeamLines {
+  var lines = TeamLines {}
+  listed = roster(players, units)
+  add_players(edit lines.players, team, listed)
+  if reports_minutes {
+    add_times(edit lines.times, team, listed)
+    add_units(edit lines.units, team, units)
+  }
+
+  lines
 }
 
-fn by_name(players: Players) -> List<(Text, Figures)> {
-  var listed = players.map((name, figures) => (name, figures))
-  listed.sort_by(((name, _)) => name[..])
+data Player { name: Str, figures: Figures, seconds: Int }
+
+// The players by name. Their times are looked up before the sort, which is much faster on a large
+// book, since both maps have them in about the order that they came on.
+fn roster(players: Players, units: Units) -> List<Player> {
+  from players
+
+  times = minutes.player_times(units)
+  var listed = List<Player>()
+  for name, figures in players {
+    listed.push(Player { name, figures, seconds: times.get(name) else 0 })
+  }
+
+  listed.sort_by(player => player.name)
   listed
 }
 
-fn add_players(edit lines: Text, team: Team, listed: [(Text, Figures)]) {
-  for (name, figures) in listed {
-    sign = if figures.plus_minus > 0 { "+" } else { "" }
-    lines.add("PLAYER {team.letter} {name} {figures.points} {sign}{figures.plus_minus}\n")
+fn add_players(edit lines: Text, team: Team, players: [Player]) {
+  for player in players {
+    Figures { points, plus_minus } = player.figures
+    sign = if plus_minus > 0 { "+" } else { "" }
+    lines.add("PLAYER {team.letter} {player.name} {points} {sign}{plus_minus}\n")
   }
 }
 
-fn add_times(edit lines: Text, team: Team, listed: [(Text, Figures)], units: Units) {
-  times = minutes.player_times(units)
-  for (name, _) in listed {
-    lines.add("TIME {team.letter} {name} {played_text(times.get(name) else 0)}\n")
+fn add_times(edit lines: Text, team: Team, players: [Player]) {
+  for player in players {
+    lines.add("TIME {team.letter} {player.name} {played_text(player.seconds)}\n")
   }
 }
 
@@ -83,6 +128,16 @@ test played_text {
   7      => "0:07"
   750    => "12:30"
   36_000 => "600:00"
+}
+
+fn feed_lines(run: Run) -> Text {
+  var lines = ""
+  for feed in Feed.all {
+    health = run.health(feed)
+    lines.add("FEED {feed.name} {final_state(health.state)} {health.failures}\n")
+  }
+
+  lines
 }
 
 table final_state(state: State) -> Str {

@@ -1,5 +1,5 @@
 // The box score: what each player scored, and how their team did while they played (R12).
-import ./game { Event, FloorCheck, Move, Place, Score, Shot, Substitution, Team }
+import ./game { Event, FloorCheck, Move, Score, Shot, Substitution, Team }
 import ./lineup { Verdict, is_distinct }
 import ./rules
 
@@ -11,15 +11,11 @@ pub data Figures { points: Int = 0, plus_minus: Int = 0 }
 // A team's players by name, in no particular order.
 pub type Players = Map<Text, Figures>
 
-// A floor check that changed its team's lineup. The names are sorted.
-pub data Correction { place: Place, team: Team, left: List<Text>, came_on: List<Text> }
-
 pub data BoxScore {
   score: Score,
   home: Players,
   away: Players,
-  skipped: List<Text>,            // The IDs of the refused moves, in game order.
-  corrections: List<Correction>,  // In game order.
+  skipped: List<Text>,  // The IDs of the refused moves, in game order.
 }
 
 pub spec fn points_for(team: Team, happening: Happening) -> Int {
@@ -193,26 +189,6 @@ fn Side.finish(take self, lead: Int) -> Players {
   @players
 }
 
-// Returns none unless this is a floor check that changes the team's floor.
-fn correction(floor: [Text], event: Event<Move>) -> Correction? {
-  :check(check) = event.play else return none
-  if lineup.judge_check(floor, check.players) is :refused { return none }
-  left = absent_from(check.players, floor)
-  if left.is_empty() { return none }
-  Correction {
-    place: event.place,
-    team: check.team,
-    left,
-    came_on: absent_from(floor, check.players),
-  }
-}
-
-fn absent_from(lineup: [Text], names: [Text]) -> List<Text> {
-  var absent = names.filter(name => not lineup.has(name))
-  absent.sort()
-  absent
-}
-
 pub fn tally(home_starters: [Text], away_starters: [Text], game: [Happening]) -> BoxScore {
   require home_starters.size == away_starters.size
 
@@ -229,7 +205,7 @@ pub fn tally(home_starters: [Text], away_starters: [Text], game: [Happening]) ->
   claim if is_distinct(away_starters) { follows_rules(result.away, away_starters, :away, game) }
 
   var home = Side { floor: copy home_starters }, away = Side { floor: copy away_starters }
-  var score = Score {}, skipped = List<Text>(), corrections = List<Correction>()
+  var score = Score {}, skipped = List<Text>()
   for at, happening in game {
     invariant score.home == total_points(home.players) and score.away == total_points(away.players)
     invariant total_plus_minus(home.players) == 0 and total_plus_minus(away.players) == 0
@@ -255,9 +231,6 @@ pub fn tally(home_starters: [Text], away_starters: [Text], game: [Happening]) ->
         }
       }
       :sub(event) => {
-        floor = if event.play.team() is :home { home.floor[..] } else { away.floor[..] }
-        if correction(floor, event) is some(found) { corrections.push(found) }
-
         verdict = match event.play.team() {
           :home => home.apply(event.play, score.home - score.away)
           :away => away.apply(event.play, score.away - score.home)
@@ -269,5 +242,5 @@ pub fn tally(home_starters: [Text], away_starters: [Text], game: [Happening]) ->
   }
 
   lead = score.home - score.away
-  BoxScore { score, home: home.finish(lead), away: away.finish(-lead), skipped, corrections }
+  BoxScore { score, home: home.finish(lead), away: away.finish(-lead), skipped }
 }
