@@ -322,8 +322,22 @@ fn store<Play: Equal, State: Copy + Equal>(
       )
     }
 
+    spec before = entries.entries()
+    spec index = first + at
+    proof splits_at(entries, index)
+    prove before[index].key == place
+    prove identical(place, before[index].key)
+    prove identical(sorted.entries_below(before, place), before[..index])
+    prove identical(sorted.entries_above(before, place), before[index + 1..])
     edit entry = entries.get(place) else panic("the walk found this place")
     entry.state = state
+    spec stored = sorted.Entry {
+      key: place,
+      value: Entry { play: before[index].value.play, state: some(state) },
+    }
+
+    prove identical(entries.entries(), sorted.with_entry(before, stored))
+    prove identical(entries.entries(), before[..index] + [stored] + before[index + 1..])
   }
 }
 

@@ -1,19 +1,40 @@
 // Why the rows are what the rules give, and add up to the box score.
 part of book
 
+proof fn floor_follows(starters: [Text], team: Team, subs: [Event<Move>]) {
+  require subs.size > 0
+
+  spec move = subs[subs.size - 1].play
+  spec before = rules.floor_after(starters, team, subs[..subs.size - 1])
+  claim every name: Text {
+    rules.floor_after(starters, team, subs).has(name)
+      == if team == move.team() and rules.takes_effect(before, move) {
+        match move {
+          :swap(sub) => name == sub.entering or (name != sub.leaving and before.has(name))
+          :check(check) => check.players.has(name)
+        }
+      } else {
+        before.has(name)
+      }
+  }
+}
+
 proof fn lineups_are_true(book: Book, count: Int, team: Team) {
   spec subs = book.subs.listed_events()
 
   require book.is_right() and 0 <= count <= subs.size
 
   spec lineups = state_ahead_of(book.subs.entries.entries(), count) else book.starters
-  claim lineups.is_legal()
+  claim lineups.is_legal() and lineups.of(team).size == book.starters.of(team).size
   claim every name: Text {
     lineups.of(team).has(name)
       == rules.floor_after(book.starters.of(team), team, subs[..count]).has(name)
   }
 
-  if count > 0 { lineups_are_true(book, count - 1, team) }
+  if count == 0 { return }
+  lineups_are_true(book, count - 1, team)
+  prove has_right_lineup(book.subs.entries, count - 1, book.starters)
+  floor_follows(book.starters.of(team), team, subs[..count])
 }
 
 proof fn scores_are_true(book: Book, count: Int) {

@@ -40,6 +40,19 @@ pub proof fn finds_entries<Play, State>(entries: Entries<Play, State>) {
   }
 }
 
+// So an edit of this entry leaves all the others where they are.
+proof fn splits_at<Play, State>(entries: Entries<Play, State>, index: Int) {
+  spec all = entries.entries()
+
+  require entries.is_valid() and 0 <= index < all.size
+
+  claim identical(sorted.entries_below(all, all[index].key), all[..index])
+  claim identical(sorted.entries_above(all, all[index].key), all[index + 1..])
+
+  keys_ascend(entries)
+  finds_entries(entries)
+}
+
 proof fn new_entry_starts_walk<Play, State>(timeline: Timeline<Play, State>, index: Int) {
   spec all = timeline.entries.entries()
 
