@@ -1,29 +1,87 @@
 // The floor checks that changed a lineup, and how.
-import ./book { Book }
+part proofs/corrections
+
+import ./book { Book, lineups_are_true }
 import ./game { Place, Team }
 import ./lineup { Lineups }
+import ./rules
+import ./timeline
 
 // It shares the book's lineups, since copying their names could delay the summary past P6's limit.
 pub data Correction { place: Place, team: Team, before: Frozen<Lineups>, after: Frozen<Lineups> }
 
-// In game order.
+// Who is on the floor for the team after the book's first `count` moves, by R8.
+pub spec fn floor(book: Book, team: Team, count: Int) -> [Text] {
+  subs = book.subs.listed_events()
+  rules.floor_after(book.starters.of(team), team, subs[..count.clamp(0, subs.size)])
+}
+
+pub spec fn has_same_players(a: [Text], b: [Text]) -> Bool {
+  every name: Text { a.has(name) == b.has(name) }
+}
+
+// The book's move at this index is a floor check that changes who is on the floor.
+pub spec fn is_changing_check(book: Book, index: Int) -> Bool {
+  event = book.subs.listed_events().get(index) else return false
+  event.play is :check(check)
+    and not has_same_players(floor(book, check.team, index), floor(book, check.team, index + 1))
+}
+
+pub spec fn Correction.describes(self, book: Book, index: Int) -> Bool {
+  event = book.subs.listed_events().get(index) else return false
+  @place == event.place
+    and @team == event.play.team()
+    and @before.is_legal()
+    and has_same_players(@before.of(@team), floor(book, @team, index))
+    and @after.is_legal()
+    and has_same_players(@after.of(@team), floor(book, @team, index + 1))
+}
+
+// These are just the floor checks among the first `count` moves that changed a lineup, in order.
+pub spec fn are_corrections(found: [Correction], book: Book, count: Int) -> Bool {
+  indexes = range_list(0, count).filter(index => is_changing_check(book, index))
+  found.size == indexes.size
+    and every i, correction in found { correction.describes(book, indexes[i]) }
+}
+
 pub fn find(book: Book) -> List<Correction> {
+  proved require book.is_right()
+  spec all = book.subs.entries.entries()
+  claim are_corrections(result, book, all.size)
+
   var found = List<Correction>(), before = book.starters
+  spec var done = 0
   for entry in book.subs.entries.iter() {
+    invariant 0 <= done <= all.size and identical(_rest.entries(), all[done..])
+    invariant before == (timeline.state_ahead_of(all, done) else book.starters)
+    invariant are_corrections(found, book, done)
+
+    proof compares_lineups(book, done)
     after = entry.value.state else panic("the book is settled")
     if entry.value.play is :check(check) and after.names(check.team) != before.names(check.team) {
       found.push(Correction { place: entry.key, team: check.team, before, after })
     }
 
     before = after
+    spec done += 1
   }
 
   found
 }
 
-pub fn Correction.left(self) -> List<Str> { absent_from(@after.names(@team), @before.names(@team)) }
+pub fn Correction.left(self) -> List<Str> {
+  claim every name: Text {
+    result.has(name) == (@before.of(@team).has(name) and not @after.of(@team).has(name))
+  }
+
+  absent_from(@after.names(@team), @before.names(@team))
+}
 
 pub fn Correction.came_on(self) -> List<Str> {
+  claim every name: Text {
+    result.has(name) == (@after.of(@team).has(name) and not @before.of(@team).has(name))
+  }
+
   absent_from(@before.names(@team), @after.names(@team))
 }
 

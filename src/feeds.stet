@@ -8,11 +8,12 @@ pub type Change<Play> = put(Event<Play>) | void(Text)
 pub type Message = tick(GameTime) | shot(Change<Shot>) | sub(Change<Move>) | end
 
 pub table Feed.can_send(self, message: Message) -> Bool {
-  _      | :end     => true
-  :clock | :tick(_) => true
-  :shot  | :shot(_) => true
-  :sub   | :sub(_)  => true
-  _      | _        => false
+  _      | :end              => true
+  :clock | :tick(_)          => true
+  :shot  | :shot(_)          => true
+  :sub   | :sub(:put(event)) => game.is_placed_by_kind(event)
+  :sub   | :sub(:void(_))    => true
+  _      | _                 => false
 }
 
 // All that the program knows of the world. Both calls wait until they're answered or canceled.

@@ -44,7 +44,14 @@ pub fn Move.team(self) -> Team {
 // A shot or a move, as its feed reports it.
 pub data Event<Play> { place: Place, play: Play }
 
+// The place puts a floor check after the substitutions of its second, as game order does.
+pub fn is_placed_by_kind(event: Event<Move>) -> Bool {
+  event.place.is_check == (event.play is :check(_))
+}
+
 pub fn Move.event(take self, time: GameTime, take id: Text) -> Event<Move> {
+  claim is_placed_by_kind(result)
+
   Event { place: Place { time, is_check: self is :check(_), id }, play: self }
 }
 

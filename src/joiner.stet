@@ -25,6 +25,11 @@ pub type Joiner {
   claim is_split_at(@watermark, @waiting_shots, @book.shots)
   claim is_split_at(@watermark, @waiting_subs, @book.subs)
 
+  // The book's order of places is R8's game order.
+  claim every event: Event<Move> {
+    if @waiting_subs.events.has(event) or @book.subs.has(event) { game.is_placed_by_kind(event) }
+  }
+
   // The watermark never falls, and the settings never change.
   claim every method {
     @watermark >= old @watermark and @book.starters == old @book.starters

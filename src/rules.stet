@@ -24,6 +24,29 @@ pub spec fn floor_after(starters: [Text], team: Team, subs: [Event<Move>]) -> [T
   }
 }
 
+// P7: two games that are alike from a floor check that takes effect give its team the same floor,
+// whoever started and whatever came before.
+pub proof fn check_forgets_the_past(
+  starters: [Text],
+  other_starters: [Text],
+  past: [Event<Move>],
+  other_past: [Event<Move>],
+  rest: [Event<Move>],
+  team: Team,
+) {
+  require rest.size > 0
+    and rest[0].play is :check(check)
+    and check.team == team
+    and check.players.size == starters.size
+  require other_starters.size == starters.size
+  claim floor_after(starters, team, past + rest)
+    == floor_after(other_starters, team, other_past + rest)
+
+  if rest.size > 1 {
+    check_forgets_the_past(starters, other_starters, past, other_past, rest[..rest.size - 1], team)
+  }
+}
+
 // Who is on the floor for a shot at this time. It comes before the moves of its second.
 pub spec fn floor_at(starters: [Text], team: Team, subs: [Event<Move>], time: Int) -> [Text] {
   floor_after(starters, team, subs.filter(sub => sub.place.time < time))

@@ -58,6 +58,8 @@ fn held_lines(joiner: Joiner) -> Text {
 }
 
 fn changed_lines(book: Book) -> Text {
+  proved require book.is_right()
+
   var lines = ""
   for each in corrections.find(book) {
     lines.add("CHANGED {each.place.id} {each.place.time} {each.team.letter} ")

@@ -19,7 +19,7 @@ proof fn floor_follows(starters: [Text], team: Team, subs: [Event<Move>]) {
   }
 }
 
-proof fn lineups_are_true(book: Book, count: Int, team: Team) {
+pub proof fn lineups_are_true(book: Book, count: Int, team: Team) {
   spec subs = book.subs.listed_events()
 
   require book.is_right() and 0 <= count <= subs.size
