@@ -23,6 +23,7 @@ pub type Book {
 }
 
 pub type Shots = Entries<Shot, Row>
+pub type ListedShot = Listed<Shot, Row>
 pub type Subs = Entries<Move, Frozen<Lineups>>
 
 // The move has the lineups that R8 gives, from those of the one before it.
@@ -72,6 +73,10 @@ pub spec fn Book.is_right(self) -> Bool {
     and identical(@subs.settled, @subs.entries)
 }
 
+pub spec fn Book.has_event_at(self, place: Place) -> Bool {
+  @shots.play_at(place) is not none or @subs.play_at(place) is not none
+}
+
 pub spec fn Book.has_nothing_to_walk(self) -> Bool {
   @shots.unsettled.is_empty() and @subs.unsettled.is_empty()
 }
@@ -85,13 +90,17 @@ pub spec fn Book.has_true_row(self, index: Int) -> Bool {
     and row.shot == shot.play
     and row.score.home == rules.score(:home, shots[..index + 1])
     and row.score.away == rules.score(:away, shots[..index + 1])
-    and row.lineups.is_legal()
-    and every team: Team {
-      every name: Text {
-        row.lineups.of(team).has(name)
-          == rules.floor_at(@starters.of(team), team, @subs.listed_events(), row.time).has(name)
-      }
+    and @are_true_at(row.lineups, row.time)
+}
+
+// These are the lineups that R8 gives a shot at this time.
+pub spec fn Book.are_true_at(self, lineups: Frozen<Lineups>, time: Int) -> Bool {
+  lineups.is_legal() and every team: Team {
+    every name: Text {
+      lineups.of(team).has(name)
+        == rules.floor_at(@starters.of(team), team, @subs.listed_events(), time).has(name)
     }
+  }
 }
 
 pub proof fn rows_are_true(book: Book) {
@@ -203,6 +212,11 @@ fn Book.settle_lineups(edit self) {
 }
 
 pub fn Book.lineups_for_shot(self, time: GameTime) -> Frozen<Lineups> {
+  proved require @is_right()
+  claim result == lineups_at(time, @subs.entries, @starters)
+  claim @are_true_at(result, time)
+
+  proof lineups_at_are_true(self, time)
   timeline.state_before(@subs.entries, start_of(time)) else @starters
 }
 

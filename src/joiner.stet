@@ -102,6 +102,7 @@ pub spec fn is_moot<Play: Equal, State>(
 
 pub fn Joiner.new(starters: Lineups, capacity: Capacity) -> Joiner {
   proved require starters.is_legal()
+  claim result.highest_tick == 0
   claim result.watermark < 0 and result.book.starters.value == starters
   claim result.waiting_shots.capacity == capacity and result.waiting_subs.capacity == capacity
 
@@ -131,6 +132,14 @@ pub fn Joiner.has_room(self, feed: Feed) -> Bool {
 
 // R13
 pub fn Joiner.game_length(self) -> GameTime {
+  claim result >= @highest_tick
+  claim every place: Place {
+    if @book.has_event_at(place) { place.time <= result }
+  }
+
+  claim result == @highest_tick
+    or any place: Place { @book.has_event_at(place) and place.time == result }
+
   max(@highest_tick, max(@book.shots.last_time(), @book.subs.last_time()))
 }
 
@@ -149,6 +158,10 @@ pub fn Joiner.handle(edit self, feed: Feed, take message: Message) -> Text {
     :end if feed is :clock => @watermark > game.max_time
     else => @watermark == old @watermark
   }
+
+  // R13
+  claim @highest_tick
+    == if old message is :tick(time) { max(old @highest_tick, time) } else { old @highest_tick }
 
   claim if old message is :shot(change) {
     is_applied(change, @watermark, old @waiting_shots, old @book.shots, @waiting_shots, @book.shots)

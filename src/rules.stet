@@ -1,5 +1,5 @@
-// R8 and R12 in the spec's words, for claims to use. None of this is built, and it calls none of
-// the code that it judges.
+// R8, R12 and R13 in the spec's words, for claims to use. None of this is built, and it calls none
+// of the code that it judges.
 import ./game { Event, Move, Shot, Team }
 import ./tally { Happening }
 
@@ -50,6 +50,21 @@ pub proof fn check_forgets_the_past(
 // Who is on the floor for a shot at this time. It comes before the moves of its second.
 pub spec fn floor_at(starters: [Text], team: Team, subs: [Event<Move>], time: Int) -> [Text] {
   floor_after(starters, team, subs.filter(sub => sub.place.time < time))
+}
+
+// A change at T counts from T, so the second that starts at T comes after the moves up to T.
+pub spec fn seconds_played(
+  starters: [Text],
+  team: Team,
+  name: Text,
+  subs: [Event<Move>],
+  length: Int,
+) -> Int {
+  range_list(0, length).count(second => floor_at(starters, team, subs, second + 1).has(name))
+}
+
+pub spec fn opponent(team: Team) -> Team {
+  if team == :home { :away } else { :home }
 }
 
 pub spec fn score(team: Team, shots: [Event<Shot>]) -> Int {

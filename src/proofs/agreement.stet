@@ -62,7 +62,14 @@ proof fn row_is_true(book: Book, index: Int) {
   prove is_right_row(book.shots.entries, index, book.subs.entries, book.starters)
 
   scores_are_true(book, index + 1)
-  start = Place { time: book.shots.entries.entries()[index].key.time, id: "" }
+  lineups_at_are_true(book, book.shots.entries.entries()[index].key.time)
+}
+
+proof fn lineups_at_are_true(book: Book, time: GameTime) {
+  require book.is_right()
+  claim book.are_true_at(lineups_at(time, book.subs.entries, book.starters), time)
+
+  start = Place { time, id: "" }
   count = sorted.count_below(book.subs.entries.entries(), start)
   timeline.keys_ascend(book.subs.entries)
   timeline.counts_below(book.subs.entries.entries(), start)
