@@ -141,7 +141,6 @@ pub fn player_times(units: Units) -> Map<Str, Int> {
   var times = Map<Str, Int>()
   spec var done = 0
   for names, unit in units {
-    invariant 0 <= done <= units.size and done + _rest.size() == units.size
     invariant if has_no_name_twice(units) {
       every name: Text {
         (times.get(name) else 0) == units.entry_list()[..done]

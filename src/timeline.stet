@@ -325,8 +325,6 @@ fn store<Play: Equal, State: Copy + Equal>(
     spec before = entries.entries()
     spec index = first + at
     proof splits_at(entries, index)
-    prove before[index].key == place
-    prove identical(place, before[index].key)
     prove identical(sorted.entries_below(before, place), before[..index])
     prove identical(sorted.entries_above(before, place), before[index + 1..])
     edit entry = entries.get(place) else panic("the walk found this place")

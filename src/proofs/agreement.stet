@@ -59,8 +59,6 @@ proof fn row_is_true(book: Book, index: Int) {
   require book.is_right() and 0 <= index < book.shots.entries.entries().size
   claim book.has_true_row(index)
 
-  prove is_right_row(book.shots.entries, index, book.subs.entries, book.starters)
-
   scores_are_true(book, index + 1)
   lineups_at_are_true(book, book.shots.entries.entries()[index].key.time)
 }

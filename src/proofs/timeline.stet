@@ -49,7 +49,6 @@ proof fn splits_at<Play, State>(entries: Entries<Play, State>, index: Int) {
   claim identical(sorted.entries_below(all, all[index].key), all[..index])
   claim identical(sorted.entries_above(all, all[index].key), all[index + 1..])
 
-  keys_ascend(entries)
   finds_entries(entries)
 }
 
