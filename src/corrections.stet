@@ -30,7 +30,7 @@ pub spec fn is_changing_check(book: Book, index: Int) -> Bool {
 pub spec fn Correction.describes(self, book: Book, index: Int) -> Bool {
   event = book.subs.listed_events().get(index) else return false
   @place == event.place
-    and @team == event.play.team()
+    and @team == rules.team_of(event.play)
     and @before.is_legal()
     and has_same_players(@before.of(@team), floor(book, @team, index))
     and @after.is_legal()

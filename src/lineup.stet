@@ -76,7 +76,7 @@ pub spec fn Lineups.follow(self, before: Lineups, move: Move) -> Bool {
   every team: Team {
     @of(team).size == before.of(team).size and every name: Text {
       @of(team).has(name)
-        == if team == move.team() and rules.takes_effect(before.of(team), move) {
+        == if team == rules.team_of(move) and rules.takes_effect(before.of(team), move) {
           match move {
             :swap(sub) =>
               name == sub.entering or (name != sub.leaving and before.of(team).has(name))

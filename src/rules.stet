@@ -3,6 +3,13 @@
 import ./game { Event, Move, Shot, Team }
 import ./tally { Happening }
 
+pub spec fn team_of(move: Move) -> Team {
+  match move {
+    :swap(sub) => sub.team
+    :check(check) => check.team
+  }
+}
+
 // `floor` is as large as the team's starters, as `floor_after` claims.
 pub spec fn takes_effect(floor: [Text], move: Move) -> Bool {
   match move {
@@ -17,7 +24,7 @@ pub spec fn floor_after(starters: [Text], team: Team, subs: [Event<Move>]) -> [T
 
   last = subs.last() else return starters
   floor = floor_after(starters, team, subs[..subs.size - 1])
-  if last.play.team() != team or not takes_effect(floor, last.play) { return floor }
+  if team_of(last.play) != team or not takes_effect(floor, last.play) { return floor }
   match last.play {
     :swap(sub) => floor.map(name => if name == sub.leaving { sub.entering } else { name })
     :check(check) => check.players
@@ -75,7 +82,7 @@ pub spec fn score(team: Team, shots: [Event<Shot>]) -> Int {
 pub spec fn refused_ids(home: [Text], away: [Text], subs: [Event<Move>]) -> [Text] {
   last = subs.last() else return []
   earlier = subs[..subs.size - 1]
-  floor = match last.play.team() {
+  floor = match team_of(last.play) {
     :home => floor_after(home, :home, earlier)
     :away => floor_after(away, :away, earlier)
   }
@@ -145,7 +152,7 @@ pub spec fn is_listed(starters: [Text], team: Team, name: Text, game: [Happening
   earlier = game[..game.size - 1]
   is_listed(starters, team, name, earlier) or match last {
     :shot(shot) => shot.play.team == team and shot.play.player == name
-    :sub(sub) => sub.play.team() == team
+    :sub(sub) => team_of(sub.play) == team
       and brings_in(sub.play, name)
       and takes_effect(floor_after(starters, team, subs_in(earlier)), sub.play)
   }

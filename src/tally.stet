@@ -185,6 +185,16 @@ fn Side.apply(edit self, move: Move, lead: Int) -> Verdict {
 
 // Ends the game, which takes everyone off the floor.
 fn Side.finish(take self, lead: Int) -> Players {
+  claim total_points(result) == total_points(old @players)
+  claim total_plus_minus(result) == total_plus_minus(old @players) + old @floor.size * lead
+  claim if is_distinct(old @floor) {
+    every name: Text {
+      result.has(name) == (old self).lists(name)
+        and points_of(result, name) == points_of(old @players, name)
+        and plus_minus_of(result, name) == (old self).plus_minus(name, lead)
+    }
+  }
+
   @credit_floor(lead)
   @players
 }

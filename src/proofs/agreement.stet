@@ -8,7 +8,7 @@ proof fn floor_follows(starters: [Text], team: Team, subs: [Event<Move>]) {
   spec before = rules.floor_after(starters, team, subs[..subs.size - 1])
   claim every name: Text {
     rules.floor_after(starters, team, subs).has(name)
-      == if team == move.team() and rules.takes_effect(before, move) {
+      == if team == rules.team_of(move) and rules.takes_effect(before, move) {
         match move {
           :swap(sub) => name == sub.entering or (name != sub.leaving and before.has(name))
           :check(check) => check.players.has(name)
