@@ -29,6 +29,26 @@ This prints the shot after 400 ms, and its revision and the summary after 800 ms
     FEED shot ended 0
     FEED sub ended 0
 
+A floor check on the sub feed says who is on the floor from then on, which mends the rows after a
+lost substitution. The setting `report minutes` adds each player's time and each lineup's figures.
+Add these to that file:
+
+    sub 0 floor q1 70 H d
+    clock 0 tick 90
+    report minutes
+
+The summary then also has a `PLAYER` line for d, and these:
+
+    CHANGED q1 70 H c d
+    TIME H a 0:09
+    TIME H c 1:01
+    TIME H d 0:20
+    TIME A x 1:30
+    UNIT H c 1:01 3 0
+    UNIT H d 0:20 0 0
+    UNIT H a 0:09 0 0
+    UNIT A x 1:30 0 3
+
 ## What's proved
 The proofs cover what happens to a message once the joiner has it, up to the rows and the figures.
 They stop before those are written as text. They're about calls that return, so they don't rule out
@@ -38,7 +58,8 @@ a panic or a hang, and they assume that a score fits in 64 bits.
   kept, and is released exactly when its T is at or below the watermark. The watermark follows the
   clock's ticks and its end, and never falls. Nothing above it is in the book, and nothing at or
   below it still waits. Each message changes just the events that R5 and R6 say. An ID has at most
-  one event in its feed's buffer and one in the book, and a buffer is in order of T and then ID.
+  one event in its feed's buffer and one in the book, and a buffer is in game order. All this
+  holds for floor checks as it does for substitutions.
 - **Room (P5's limit, R7), in `run`.** A buffer never holds more than its capacity. A feed is given
   a turn to call only while it's live and has room, and a run that isn't over always has such a
   feed. This rests on a check at run time, that each answer comes from a feed that has a turn, and
@@ -46,6 +67,12 @@ a panic or a hang, and they assume that a score fits in 64 bits.
 - **Substitutions (P2), in `lineup`.** One is allowed exactly when OUT is on the floor for its team
   and IN isn't, and then IN takes OUT's place. A refusal changes nothing. The two lineups are always
   of one size, and sorted, with no name twice.
+- **Floor checks (R8, P7), in `lineup`, `rules` and `corrections`.** One takes effect exactly when it
+  names as many players as started, and the team's lineup is then those players. From there on, that
+  lineup depends on nothing earlier. It comes after the shots and substitutions of its second, which
+  rests on a check at run time that each message is marked with its kind. The checks found for
+  `CHANGED` are just those that changed who is on the floor, in game order, with just the players
+  who left and came on.
 - **The rows (R8), in `timeline` and `book`.** After each message, every shot's row has the score
   and the lineups that a walk of the whole book would give it, though only a part is walked. The
   book gives the log, in game order, just the rows that changed and those of the shots that were
@@ -53,25 +80,33 @@ a panic or a hang, and they assume that a score fits in 64 bits.
   in it (R9). That each of those rows gets its line, and no other does, is only tested.
 - **The box score (P3, R12), in `tally` and `book`.** It takes every event of the book, in game
   order. It has just the players that R12 lists, each with the points and plus-minus that R12 gives
-  them, and skips just the substitutions that R8 refuses. A team's score is the sum of its shots'
-  points and of its players' points, and all plus-minus values sum to 0.
+  them, and skips just the substitutions and floor checks that R8 refuses. A team's score is the sum
+  of its shots' points and of its players' points, and all plus-minus values sum to 0.
 - **The two agree.** The final score is the last row's, and each player's points and plus-minus are
   what you get by adding up the rows.
+- **Minutes (R13, R14, P8, P9), in `joiner` and `minutes`.** The game's length is the greatest of 0,
+  the highest tick and the highest T in the book. A team's units are just the lineups that played a
+  second or are in a row, each with its seconds and its rows' points. Their times add up to the
+  length, and their points to the final score. Adding up a player's units gives the seconds that R8
+  has them on the floor, and their plus-minus in the box score. Passing the length to the units,
+  and each player's time to their line, is only tested.
 - **Feeds (part of R2), in `run`.** A feed is down exactly when its count of failures in a row
   exceeds `retries`, and one that has ended or is down stays so. The counting is only tested.
 
 ## What's only tested
 - **The log's text (R9, R10),** with its versions, `VOID` lines and `off` marks, is compared with a
   plain model of the spec after each generated message. The games have 1 to 5 starters a side,
-  names and IDs of every allowed kind, and times from 0 to 36000.
+  floor checks of 1 to 5 names, names and IDs of every allowed kind, and times from 0 to 36000.
 - **P4, and P5's same summary,** are tested against that model over whole runs, with generated
   delays, failures and capacities, with fast and slow output, and in varied orders of the tasks.
 - **The readers, the summary's text and the exit code.** Generated runs of the real `main` fail,
   time out, go down and are stopped. All their output and their exit code have to be what a second
   model works out from the scenario alone. Where happenings tie, it allows each order of them.
+  This covers the order of the lines, and of the names in a `CHANGED` line.
 - **P6,** deadlines, retries and pauses are tested on a simulated clock, and a stop on the real one.
-  Generated runs check that the last call ends just when the run does, however slow the output.
-- **The file's format,** the exits 2, 4, 5 and 6, and the spec's examples have example tests.
+  Generated runs check that the last call ends just when the run does, however slow the output. A
+  script times the exit after 100,000 events with minutes, and takes the best of three runs.
+- **The file's format,** the exits 2, 4, 5 and 6, and the spec's and tickets' examples have tests.
 
 ## Speed
 A message costs about as much as the stretch of the game that it changes, and a million shots in
@@ -79,10 +114,12 @@ order take 4 to 5 s and about 500 MB. The slowest case is substitutions that arr
 order, each changing the lineup at all the later ones: 500 take 0.1 s, 5,000 take 9 s and 20,000
 nearly 3 minutes.
 
-The summary walks the whole book, so P6's 500 ms has a limit. The exit came 0.3 s after the run's
-end with a million shots, and 0.7 s after it with three million, or with a million by different
-players. A stop also waits for the message in hand, which takes about 1 s if it revises a million
-rows.
+The summary walks the whole book, so P6's 500 ms is promised up to 100,000 events. The slowest such
+book that was found is all floor checks in no order, each with five new players of the longest
+names, which makes 90 MB of summary with minutes. The exit then came about 0.3 s after the run's end
+on two or four cores, and just about 0.5 s after it on one. With 100,000 shots it takes under 0.1 s.
+A stop also waits for the message in hand, which adds up to 0.2 s if it changes every lineup of such
+a book, and about 1 s if it revises a million rows.
 
 Each real wait runs about 0.2 ms over, so 2,000 steps of 1 ms take about 2.4 s.
 
@@ -91,7 +128,8 @@ Each real wait runs about 0.2 ms over, so 2,000 steps of 1 ms take about 2.4 s.
 `Outside` in `feeds`, where real devices would go. `readers` makes the calls and the writes, and
 `run` and `health` decide when to call. `joiner` takes each message through a `buffer` into the
 `book`, which keeps a `timeline` for each feed, and `log` words the rows that changed. `summary`
-prints the `tally`.
+prints the `tally`, the `corrections` that floor checks made, and the `minutes`. In the code, a move
+is a substitution or a floor check.
 
-`rules` has R8 and R12 in the spec's words, for the claims, and src/proofs/ has the lemmas. The
+`rules` has R8, R12 and R13 in the spec's words, for the claims, and src/proofs/ has the lemmas. The
 tests' models are model.tests and run_model.tests, and games.tests generates their input.
