@@ -67,10 +67,10 @@ a panic or a hang, and they assume that a score fits in 64 bits.
 - **Substitutions (P2), in `lineup`.** One is allowed exactly when OUT is on the floor for its team
   and IN isn't, and then IN takes OUT's place. A refusal changes nothing. The two lineups are always
   of one size, and sorted, with no name twice.
-- **Floor checks (R8, P7), in `lineup`, `rules` and `corrections`.** One takes effect exactly when it
-  names as many players as started, and the team's lineup is then those players. From there on, that
-  lineup depends on nothing earlier. It comes after the shots and substitutions of its second, which
-  rests on a check at run time that each message is marked with its kind. The checks found for
+- **Floor checks (R8, P7), in `lineup`, `rules` and `corrections`.** One takes effect exactly when
+  it names as many players as started, and the team's lineup is then those players. From there on,
+  that lineup depends on nothing earlier. It comes after the shots and substitutions of its second,
+  which rests on a check at run time that each message is marked with its kind. The checks found for
   `CHANGED` are just those that changed who is on the floor, in game order, with just the players
   who left and came on.
 - **The rows (R8), in `timeline` and `book`.** After each message, every shot's row has the score
