@@ -1,7 +1,12 @@
 # Notes
 
 ## Open questions about the spec
-None.
+1. With `order sent`, should a correction to an event that is still waiting for the clock keep its
+   turn? The ticket grants that only to an event "in the book", which would send this one to the
+   back. But whether an event still waits depends on the feeds' speed and on `buffer`, so the same
+   steps could then give different summaries, against rule 5 below. So it keeps its turn too (R15),
+   and only a `void` moves an event back. For example, take `put u1 30 H a b`, `put u2 30 H b c` and
+   then u1 again: by the ticket's letter, u2 would be skipped just when the clock is slow.
 
 ## Rules that must always hold
 1. No event is lost while it waits for the clock, and none is shown before the clock reaches it (P1).
@@ -23,10 +28,14 @@ None.
 10. A team's `UNIT` times add up to the game's length, and their FOR and AGAINST to the final score
     (P8).
 11. Each player's time and plus-minus are what I get by adding up the units that they're in (P9).
+12. With `order sent`, what the IDs are called never changes a score, a lineup or anyone's figures
+    (P10).
+13. A file without `order sent` gives the same answer as before there was such a setting (P11).
 
 ## Other rules that a user would notice
 - An argument that starts with `-`, even `--help`, is the path of a file.
 - Steps that are never used, and the MS of a `silence`, are checked like any others.
 - The run starts, and `stop` counts from, when the whole file has been checked.
 - A step whose MS is 0 answers at once, and so never times out.
+- A message that's lost to a timeout takes no turn, and a lost `void` frees none.
 - A slow reader of standard output delays the summary and the exit, but never makes a call time out.
