@@ -1,5 +1,5 @@
 // The events of one feed that wait for the clock (R5 to R7).
-import ./game { Event, GameTime, Place, is_in_order }
+import ./game { Event, Place, Slot, is_in_order }
 
 pub const before_game = -1
 pub const after_game = game.max_time + 1
@@ -31,23 +31,21 @@ pub fn release<Play: Copy + Equal>(
 pub type Buffer<Play> {
   pub readonly capacity: Capacity,
   pub readonly events: List<Event<Play>>,
-  times: Map<Text, (GameTime, Bool)>,  // The rest of each waiting ID's place, to find its event.
+  slots: Map<Text, Slot>,  // By ID, to find a waiting event.
 }
   claim @events.size <= @capacity  // P5
   claim is_in_order(@events)
 
-  // `events` and `times` agree, so an ID waits at most once, and can always be found.
-  claim every event in @events {
-    @times.get(event.place.id) == (event.place.time, event.place.is_check)
-  }
-  claim every id, rest in @times {
-    any event in @events { event.place == Place { time: rest.0, is_check: rest.1, id } }
+  // `events` and `slots` agree, so an ID waits at most once, and can always be found.
+  claim every event in @events { @slots.get(event.place.id) == event.place.slot() }
+  claim every id, slot in @slots {
+    any event in @events { event.place == slot.place(id) }
   }
 
 pub fn Buffer.new<Play>(capacity: Capacity) -> Buffer<Play> {
   claim result.capacity == capacity and result.events.is_empty()
 
-  Buffer { capacity, events: [], times: Map() }
+  Buffer { capacity, events: [], slots: Map() }
 }
 
 pub fn Buffer.has_room<Play>(self) -> Bool { @events.size < @capacity }
@@ -68,7 +66,7 @@ pub fn Buffer.hold<Play: Equal>(edit self, take event: Event<Play>) {
     @events.has(other) == ((old @events).has(other) or other == old event)
   }
 
-  @times[event.place.id] = (event.place.time, event.place.is_check)
+  @slots[event.place.id] = event.place.slot()
   @events.insert(position(@events, event.place), event)
 }
 
@@ -79,8 +77,8 @@ pub fn Buffer.discard<Play: Equal>(edit self, id: Str) {
     @events.has(event) == ((old @events).has(event) and event.place.id != id)
   }
 
-  (time, is_check) = @times.swap_remove(id) else return
-  _ = @events.remove(position(@events, Place { time, is_check, id }))
+  slot = @slots.swap_remove(id) else return
+  _ = @events.remove(position(@events, slot.place(id)))
 }
 
 pub fn Buffer.take_due<Play: Copy + Equal>(edit self, watermark: Watermark) -> List<Event<Play>> {
@@ -90,6 +88,6 @@ pub fn Buffer.take_due<Play: Copy + Equal>(edit self, watermark: Watermark) -> L
 
   (released, kept) = release(replace(edit @events, []), watermark)
   @events = kept
-  for event in released { _ = @times.swap_remove(event.place.id) }
+  for event in released { _ = @slots.swap_remove(event.place.id) }
   released
 }

@@ -1,3 +1,5 @@
+import ./game { GameTime }
+
 fn event(id: Text, time: GameTime) -> Event<Bool> {
   Event { place: Place { time, id }, play: true }
 }
@@ -28,4 +30,15 @@ test "events wait by time and then ID, and leave room when they go" {
   expect ids(buffer.take_due(4)) == "t"
   buffer.discard("t")
   expect ids(buffer.events) == "s2"
+}
+
+test "a turn counts for more than an ID, and for less than a time" {
+  var buffer = Buffer.new<Bool>(3)
+  for turn, (id, time) in [("s9", 5), ("s10", 5), ("t", 4)] {
+    buffer.hold(Event { place: Place { time, turn, id }, play: true })
+  }
+
+  expect ids(buffer.events) == "t s9 s10"
+  buffer.discard("s10")
+  expect ids(buffer.events) == "t s9"
 }

@@ -13,10 +13,19 @@ pub table Team | letter: Str {
 }
 
 // Where an event stands among those of its feed. They're ordered by time, then with floor checks
-// last, and then by ID (R8).
-pub data Place { time: GameTime, is_check: Bool = false, id: Text }
+// last, then by turn, and then by ID (R8). Without `order sent`, every turn is 0.
+pub data Place { time: GameTime, is_check: Bool = false, turn: Size = 0, id: Text }
 
 pub Place is Ordered
+
+// A place without its ID.
+pub data Slot { time: GameTime, is_check: Bool, turn: Size }
+
+pub fn Place.slot(self) -> Slot { Slot { time: @time, is_check: @is_check, turn: @turn } }
+
+pub fn Slot.place(self, take id: Text) -> Place {
+  Place { time: @time, is_check: @is_check, turn: @turn, id }
+}
 
 pub data Shot { team: Team, player: Text, points: Points }
 pub data Substitution { team: Team, leaving: Text, entering: Text }

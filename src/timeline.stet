@@ -3,7 +3,7 @@
 part proofs/timeline
 
 import sorted { SortedMap }
-import ./game { Event, GameTime, Place, is_in_order }
+import ./game { Event, GameTime, Place, Slot, is_in_order }
 
 // `state` is none from when the event is put until the next `settle`.
 pub data Entry<Play, State> { play: Play, state: State? }
@@ -15,7 +15,7 @@ pub type Listed<Play, State> = sorted.Entry<Place, Entry<Play, State>>
 
 pub type Timeline<Play, State> {
   pub readonly entries: Entries<Play, State>,
-  times: Map<Text, (GameTime, Bool)>,  // The rest of each ID's place, to find its entry.
+  slots: Map<Text, Slot>,  // By ID, to find an entry.
   // The first event at or after each of these places may have the wrong state. If it does, so may
   // the one after it, and so on.
   pub readonly unsettled: List<Place>,
@@ -24,9 +24,9 @@ pub type Timeline<Play, State> {
 }
   claim @entries.is_valid() and @settled.is_valid()
 
-  // `entries` and `times` agree, so an ID has at most one event (R4), and it can always be found.
+  // `entries` and `slots` agree, so an ID has at most one event (R4), and it can always be found.
   claim every place: Place {
-    (@entries.value_of(place) is not none) == (@times.get(place.id) == (place.time, place.is_check))
+    (@entries.value_of(place) is not none) == (@slots.get(place.id) == place.slot())
   }
 
   // No edit goes unnoted, and only `settle` gives an entry a state.
@@ -53,7 +53,7 @@ pub fn Timeline.new<Play, State>() -> Timeline<Play, State> {
     and identical(result.settled, result.entries)
 
   entries: Entries<Play, State> = SortedMap.new()
-  Timeline { settled: proof_only(entries), entries, times: Map(), unsettled: [] }
+  Timeline { settled: proof_only(entries), entries, slots: Map(), unsettled: [] }
 }
 
 // Replaces any event with the same ID. An exact repeat changes nothing.
@@ -72,7 +72,7 @@ pub fn Timeline.put<Play: Equal, State>(edit self, take event: Event<Play>) {
   if @entries.get(place) is some(entry) and entry.play == play { return }
   _ = @remove(place.id)
   @unsettle(place)
-  @times[place.id] = (place.time, place.is_check)
+  @slots[place.id] = place.slot()
   _ = @entries.put(place, Entry { play, state: none })
 }
 
@@ -85,8 +85,8 @@ pub fn Timeline.remove<Play: Equal, State>(edit self, id: Str) -> Bool {
     @play_at(place) == if place.id == id { none } else { (old self).play_at(place) }
   }
 
-  (time, is_check) = @times.swap_remove(id) else return false
-  place = Place { time, is_check, id }
+  slot = @slots.swap_remove(id) else return false
+  place = slot.place(id)
   _ = @entries.remove(place)
   @unsettled.push(place)
   true

@@ -45,3 +45,14 @@ test "a walk that stops early doesn't hide a later change" {
   totals.put(number("first", 0, 0))
   expect changes(edit totals) == "first=0 d=8"
 }
+
+test "the events of a second are walked by turn, and still found by ID" {
+  var totals: Totals = Timeline.new()
+  for turn, id in ["c", "b", "a"] {
+    totals.put(Event { place: Place { time: 10, turn, id }, play: 1 })
+  }
+
+  expect changes(edit totals) == "c=1 b=2 a=3"
+  expect totals.remove("b")
+  expect changes(edit totals) == "a=2"
+}
