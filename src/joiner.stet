@@ -5,11 +5,14 @@ import ./feeds { Change, Feed, Message }
 import ./game { Event, GameTime, Move, Place, Shot }
 import ./lineup { Lineups }
 import ./log { GameLog }
+import ./ordering { Order, TurnKeeper }
 import ./timeline { Timeline }
 
 pub type Joiner {
   pub readonly watermark: Watermark,
   pub readonly highest_tick: GameTime = 0,  // Unlike the watermark, it ignores the clock's end.
+  pub readonly shot_turns: TurnKeeper,
+  pub readonly sub_turns: TurnKeeper,
   pub readonly waiting_shots: Buffer<Shot>,
   pub readonly waiting_subs: Buffer<Move>,
   pub readonly book: Book,
@@ -100,7 +103,7 @@ pub spec fn is_moot<Play: Equal, State>(
   }
 }
 
-pub fn Joiner.new(starters: Lineups, capacity: Capacity) -> Joiner {
+pub fn Joiner.new(starters: Lineups, capacity: Capacity, order: Order) -> Joiner {
   proved require starters.is_legal()
   claim result.highest_tick == 0
   claim result.watermark < 0 and result.book.starters.value == starters
@@ -108,6 +111,8 @@ pub fn Joiner.new(starters: Lineups, capacity: Capacity) -> Joiner {
 
   Joiner {
     watermark: buffer.before_game,
+    shot_turns: TurnKeeper(order),
+    sub_turns: TurnKeeper(order),
     waiting_shots: Buffer.new(capacity),
     waiting_subs: Buffer.new(capacity),
     book: Book(starters),
@@ -185,11 +190,15 @@ pub fn Joiner.handle(edit self, feed: Feed, take message: Message) -> Text {
       @highest_tick = max(@highest_tick, time)
     }
     :end => if feed is :clock { reached = buffer.after_game }
-    :shot(change) => {
+    :shot(sent) => {
+      change = @shot_turns.stamp(sent)
       withdrawn = apply(change, @watermark, edit @waiting_shots, edit @book.shots)
       if withdrawn is some(id) { @log.add_void(id) }
     }
-    :sub(change) => _ = apply(change, @watermark, edit @waiting_subs, edit @book.subs)
+    :sub(sent) => {
+      change = @sub_turns.stamp(sent)
+      _ = apply(change, @watermark, edit @waiting_subs, edit @book.subs)
+    }
   }
 
   if reached > @watermark {

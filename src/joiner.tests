@@ -28,7 +28,7 @@ fn message_of(step: Step) -> (Feed, Message) {
 
 // Gives the joiner and the model each step whose feed has room, and then ends the clock.
 fn compare_with_model(game: Game, capacity: Capacity) {
-  var joiner = Joiner(Lineups(game.starters.home, game.starters.away), capacity)
+  var joiner = Joiner(Lineups(game.starters.home, game.starters.away), capacity, :by_id)
   var plain = Model(game.starters)
   for step in game.steps {
     (feed, message) = message_of(step)

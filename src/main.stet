@@ -29,8 +29,8 @@ fn load(path: Path) -> Scenario { scenario.parse(io.read(path)) }
 fn play(take given: Scenario) -> never {
   proved require given.starters.is_legal()
 
-  Scenario { starters, capacity, policy, reports_minutes, script } = take given
-  var run = Run(Joiner(starters, capacity), policy)
+  Scenario { starters, capacity, policy, reports_minutes, order, script } = take given
+  var run = Run(Joiner(starters, capacity, order), policy)
 
   // Unlike a print, `write_stdout` lets the calls under way go on while nobody reads the output.
   with Cues = script, Outside = Playback {} {

@@ -43,7 +43,7 @@ fn Transcript.text(self) -> Text { @lines }
 fn play(file: Str) -> (Run, Text) {
   write_time = each(0s, 250ms)
   given = scenario.parse(file)
-  var run = Run(Joiner(given.starters, given.capacity), given.policy)
+  var run = Run(Joiner(given.starters, given.capacity, given.order), given.policy)
   with Cues = copy given.script, Outside = Playback {}, Written = Transcript {} {
     readers.follow(edit run, lines => {
       if write_time > 0s { expect tasks.sleep(write_time) is :woke }

@@ -84,7 +84,7 @@ fn timings(lines: [Str], write_time: Duration = 0s) -> Timings {
 fn watch(file: Str, write_time: Duration) -> Timings {
   sim.set_max_delay(0ms)
   given = scenario.parse(file)
-  var run = Run(Joiner(given.starters, given.capacity), given.policy)
+  var run = Run(Joiner(given.starters, given.capacity, given.order), given.policy)
   start = Clock.monotonic()
   with Calls = CallBook { start }, Cues = copy given.script, Outside = Playback {} {
     with Outside = Watcher {} { follow(edit run, _ => _ = tasks.sleep(write_time)) }

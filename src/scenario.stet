@@ -4,6 +4,7 @@ import ./feeds { Feed, Message }
 import ./game { Event, FloorCheck, GameTime, Move, Place, Points, Shot, Substitution, Team }
 import ./health { Policy, Retries }
 import ./lineup { Lineups, is_distinct }
+import ./ordering { Order }
 import ./playback { Outcome, Script, Step }
 
 const default_capacity = 64
@@ -18,6 +19,7 @@ pub data Scenario {
   capacity: Capacity,
   policy: Policy,
   reports_minutes: Bool,
+  order: Order,
   script: Script,
 }
 
@@ -44,6 +46,7 @@ type Draft {
   backoff: Duration? = none,
   stop: Duration? = none,
   reports_minutes: Bool? = none,
+  order: Order? = none,
   script: Script = Script(),
 }
   claim if @home is some(names) { is_distinct(names) }
@@ -79,6 +82,7 @@ fn Draft.add_line(edit self, fields: [Str]) {
     ["backoff", ms] => set_once(edit @backoff, parse_ms(ms))
     ["stop", ms] => set_once(edit @stop, parse_ms(ms))
     ["report", "minutes"] => set_once(edit @reports_minutes, true)
+    ["order", "sent"] => set_once(edit @order, :as_sent)
     [name, ms, ..] => {
       feed = Feed.from_name(name) else fail BadLine {}
       @script.add_step(feed, Step {
@@ -110,6 +114,7 @@ fn Draft.finish(take self) -> Scenario {
       backoff: @backoff else defaults.backoff,
     },
     reports_minutes: @reports_minutes else false,
+    order: @order else :by_id,
     script: take @script,
   }
 }

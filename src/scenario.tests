@@ -4,7 +4,7 @@ const starters = "starters H a\nstarters A x\n"
 
 test "settings that are left out have their defaults" {
   scenario = parse(starters)
-  expect scenario.capacity == 64 and not scenario.reports_minutes
+  expect scenario.capacity == 64 and not scenario.reports_minutes and scenario.order == :by_id
   expect scenario.policy == Policy { timeout: 2000ms, retries: 2, backoff: 100ms }
   with Cues = copy scenario.script { expect Cues.stop_time() == forever }
 }
@@ -12,11 +12,12 @@ test "settings that are left out have their defaults" {
 test "settings may stand anywhere, with any spacing and either line end" {
   scenario = parse(
     "\tbuffer  010000\r\n\r\n \t\n  #note caf\u{e9}\nstarters A e d c b a\nclock 0 end\ntimeout\t1 \n"
+      + " order \tsent\r\n"
       + "retries 100\nbackoff 0\nreport\tminutes\nstop {"0".repeat(40)}86400000\nstarters H a B _ - 0"
   )
 
   expect scenario.starters == Lineups(["-", "0", "B", "_", "a"], ["a", "b", "c", "d", "e"])
-  expect scenario.capacity == 10_000 and scenario.reports_minutes
+  expect scenario.capacity == 10_000 and scenario.reports_minutes and scenario.order == :as_sent
   expect scenario.policy == Policy { timeout: 1ms, retries: 100, backoff: 0ms }
   with Cues = copy scenario.script { expect Cues.stop_time() == 24h }
 }
@@ -71,6 +72,11 @@ const bad_settings: List<Text> = [
   "report points",
   "report minutes minutes",
   "report 0 end",
+  "order",
+  "order id",
+  "order Sent",
+  "order sent sent",
+  "order 0 end",
   "starters",
   "starters H",
   "starters h a",
@@ -131,6 +137,7 @@ test "a setting can't be repeated" {
     "backoff 1",
     "stop 1",
     "report minutes",
+    "order sent",
   )
   expect parse("{line}\n{line}\n") fails Malformed.line(2)
 }

@@ -3,9 +3,8 @@ import parallel
 import ./book { Book }
 import ./corrections
 import ./feeds { Feed }
-import ./game { Team }
+import ./game { Event, Team }
 import ./health { State }
-import ./joiner { Joiner }
 import ./minutes { Units }
 import ./run { Run }
 import ./tally { Figures, Players }
@@ -33,7 +32,8 @@ pub fn parts(run: Run, reports_minutes: Bool) -> List<Text> {
   )
 
   [
-    held_lines(run.joiner),
+    held_lines(:shot, run.joiner.waiting_shots.events),
+    held_lines(:sub, run.joiner.waiting_subs.events),
     box.skipped.map(id => "SKIPPED {id}\n").join(""),
     changed,
     take home.players,
@@ -47,14 +47,10 @@ pub fn parts(run: Run, reports_minutes: Bool) -> List<Text> {
   ]
 }
 
-fn held_lines(joiner: Joiner) -> Text {
-  var lines = ""
-  for shot in joiner.waiting_shots.events { lines.add("HELD shot {shot.place.id}\n") }
-
-  // Moves wait in game order, but are listed with both kinds mixed.
-  subs = joiner.waiting_subs.events.map(sub => (sub.place.time, sub.place.id)).sorted()
-  for (_, id) in subs { lines.add("HELD sub {id}\n") }
-  lines
+// Events wait in game order, but are listed by time and ID, whatever their kinds and turns.
+fn held_lines<Play>(feed: Feed, waiting: [Event<Play>]) -> Text {
+  listed = waiting.map(event => (event.place.time, event.place.id)).sorted()
+  listed.map(((_, id)) => "HELD {feed.name} {id}\n").join("")
 }
 
 fn changed_lines(book: Book) -> Text {
