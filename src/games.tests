@@ -3,19 +3,20 @@ import random { Rng }
 import ./model { FloorPut, ShotPut, Starters, Step, SubPut }
 import ./run_model { Cue, Outcome, Plan }
 
-pub data Game { starters: Starters, steps: List<Step> }
+pub data Game { starters: Starters, steps: List<Step>, is_order_sent: Bool }
 
 // What one game is drawn from. The lists are short, so that its steps often meet.
 data Cast { starters: Starters, ids: List<Text>, names: List<Text>, times: List<Int> }
 
 pub const small_starters = Starters { home: ["c", "a"], away: ["c", "a"] }
+const small_ids: List<Text> = ["s1", "s10", "s2", "t"]
 
 // A crowded game, in which nearly every step corrects or ties with an earlier one.
 pub fn small(seed: u64, step_count: Size) -> Game {
   var rng = random.new(seed)
   cast = Cast {
     starters: small_starters,
-    ids: ["s1", "s10", "s2", "t"],
+    ids: small_ids,
     names: ["a", "b", "c", "d"],
     times: [0, 1, 2, 3, 4, 5],
   }
@@ -54,6 +55,7 @@ pub fn either(seed: u64, step_count: Size) -> Game {
 }
 
 // The clock creeps up through the steps, so that some events wait and others are late.
+// Each test that draws a game runs with and without `order sent`.
 fn Cast.draw_game(self, edit rng: Rng, step_count: Size) -> Game {
   var steps = List<Step>()
   for index in 0..step_count {
@@ -71,13 +73,35 @@ fn Cast.draw_game(self, edit rng: Rng, step_count: Size) -> Game {
     })
   }
 
-  Game { starters: @starters, steps }
+  Game { starters: @starters, steps, is_order_sent: each(false, true) }
 }
 
 // Most floor checks name as many players as there are starters.
 fn Cast.draw_floor(self, edit rng: Rng) -> List<Text> {
   count = if rng.below(4) > 0 { @starters.home.size } else { 1 + rng.below(min(5, @names.size)) }
   pick_several(edit rng, @names, count)
+}
+
+// The same game, with its IDs called by other names.
+pub fn Game.renamed(self, new_ids: Map<Text, Text>) -> Game {
+  steps = @steps.map(step => match step {
+    :tick(time) => Step.tick(time)
+    :shot(put) => :shot(ShotPut { ..put, id: new_ids[put.id] })
+    :sub(put) => :sub(SubPut { ..put, id: new_ids[put.id] })
+    :floor(put) => :floor(FloorPut { ..put, id: new_ids[put.id] })
+    :void_shot(id) => :void_shot(new_ids[id])
+    :void_sub(id) => :void_sub(new_ids[id])
+  })
+
+  Game { ..self, steps }
+}
+
+// Swaps around all the IDs that a game can have.
+pub fn shuffled_ids(seed: u64) -> Map<Text, Text> {
+  var rng = random.new(seed)
+  ids = small_ids + words
+  shuffled = pick_several(edit rng, ids, ids.size)
+  Map.of_pairs(List.filled_by(ids.size, i => (ids[i], shuffled[i])))
 }
 
 // A scenario for the game, in which any feed may fail, time out, go down or end early, and the
@@ -109,6 +133,7 @@ pub fn Game.troubled_plan(self, seed: u64, spread: Int) -> Plan {
     backoff: beat * rng.below(spread),
     stop: if rng.below(2) == 0 { beat * rng.below(spread * @steps.size / 3 + 1) } else { none },
     reports_minutes: rng.below(2) == 0,
+    is_order_sent: @is_order_sent,
   }
 }
 

@@ -28,8 +28,9 @@ fn message_of(step: Step) -> (Feed, Message) {
 
 // Gives the joiner and the model each step whose feed has room, and then ends the clock.
 fn compare_with_model(game: Game, capacity: Capacity) {
-  var joiner = Joiner(Lineups(game.starters.home, game.starters.away), capacity, :by_id)
-  var plain = Model(game.starters)
+  order: Order = if game.is_order_sent { :as_sent } else { :by_id }
+  var joiner = Joiner(Lineups(game.starters.home, game.starters.away), capacity, order)
+  var plain = Model(game.starters, game.is_order_sent)
   for step in game.steps {
     (feed, message) = message_of(step)
     expect joiner.has_room(feed) == (plain.waiting_count(feed.name) < capacity)
@@ -77,7 +78,12 @@ fn SmallStep.step(self) -> Step {
 }
 
 test "every message gives the model's log lines" (steps: List<SmallStep>, capacity: SmallCapacity) {
-  game = Game { starters: games.small_starters, steps: steps.map(small => small.step()) }
+  game = Game {
+    starters: games.small_starters,
+    steps: steps.map(small => small.step()),
+    is_order_sent: each(false, true),
+  }
+
   compare_with_model(game, capacity)
 }
 

@@ -1,4 +1,4 @@
-// A slow, plain model of R3 to R14, written from the spec's words. It walks the whole book after
+// A slow, plain model of R3 to R15, written from the spec's words. It walks the whole book after
 // every message, and shares no code with the program.
 
 pub data Starters { home: List<Text>, away: List<Text> }
@@ -44,14 +44,18 @@ pub fn letter(is_home: Bool) -> Text {
 
 pub type Model {
   starters: Starters,
+  is_order_sent: Bool,
   watermark: Int = -1,
   highest_tick: Int = 0,
   waiting: List<Item> = [],
   book: List<Item> = [],
-  printed: List<(Text, Text)> = [],  // Each log line's ID, and its row or "VOID".
+  queues: Map<Text, List<Text>> = Map(),  // Each feed's IDs, in the order that they took turns.
+  printed: List<(Text, Text)> = [],       // Each log line's ID, and its row or "VOID".
 }
 
-pub fn Model.new(starters: Starters) -> Model { Model { starters } }
+pub fn Model.new(starters: Starters, is_order_sent: Bool) -> Model {
+  Model { starters, is_order_sent }
+}
 
 pub fn Model.waiting_count(self, feed: Str) -> Int { @waiting.count(item => item.key().0 == feed) }
 
@@ -78,6 +82,8 @@ pub fn Model.end_clock(edit self) -> Text {
 }
 
 fn Model.put(edit self, item: Item) {
+  is_correction = (@waiting + @book).any(other => other.key() == item.key())
+  if not is_correction { @queues.get_or_insert(item.key().0, []).push(item.key().1) }
   @waiting.retain(other => other.key() != item.key())
   @waiting.push(item)
 }
@@ -159,12 +165,19 @@ fn Walk.play_until(edit self, time: Int) {
   @now = time
 }
 
+// The last step of game order. With `order sent`, the ID has no part in it.
+fn Model.tiebreak(self, item: Item) -> (Int, Text) {
+  (feed, id) = item.key()
+  if not @is_order_sent { return (0, id) }
+  (@queues[feed].find_last_where(each => each == id) else panic("it took a turn"), "")
+}
+
 pub fn Model.walk(self) -> Walk {
   var walk = Walk {}
   for name in @starters.home { walk.players[("H", name)] = Player { is_on_floor: true } }
   for name in @starters.away { walk.players[("A", name)] = Player { is_on_floor: true } }
 
-  for item in @book.sorted_by(each => (each.time(), each.rank(), each.key().1)) {
+  for item in @book.sorted_by(each => (each.time(), each.rank(), @tiebreak(each))) {
     walk.play_until(item.time())
     match item {
       :shot(shot) => walk.shoot(shot)

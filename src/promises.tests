@@ -1,11 +1,11 @@
-// P4 and P5, over whole runs of generated scenarios with all three readers at work.
+// P4, P5 and P10, over whole runs of generated scenarios with all three readers at work.
 import random
 import sim
 import tasks
 import ./feeds { Outside }
 import ./games { Game }
 import ./joiner { Joiner }
-import ./model { Model, Starters }
+import ./model { Model }
 import ./playback { Cues, Playback }
 import ./readers
 import ./run { Run }
@@ -19,6 +19,7 @@ type SmallCapacity = Int where 1 <= it <= 5
 fn scenario_file(game: Game, capacity: Int, seed: u64) -> (Text, List<Int>) {
   var rng = random.new(seed), failed = List<Text>()
   var file = "{game.starters.lines()}buffer {capacity}\ntimeout 86400000\n"
+  if game.is_order_sent { file += "order sent\n" }
   for step in game.steps {
     (feed, outcome) = step.words()
     if rng.below(10) == 0 {
@@ -40,8 +41,9 @@ fn Transcript.add(edit self, lines: Str) { @lines.add(lines) }
 fn Transcript.text(self) -> Text { @lines }
 
 // Returns the finished run, and its log. Each test that calls this runs with fast and slow output.
-fn play(file: Str) -> (Run, Text) {
-  write_time = each(0s, 250ms)
+fn play(file: Str) -> (Run, Text) { play_with(file, write_time: each(0s, 250ms)) }
+
+fn play_with(file: Str, write_time: Duration) -> (Run, Text) {
   given = scenario.parse(file)
   var run = Run(Joiner(given.starters, given.capacity, given.order), given.policy)
   with Cues = copy given.script, Outside = Playback {}, Written = Transcript {} {
@@ -76,7 +78,7 @@ fn last_rows(log: Str) -> Map<Text, Text> {
 
 fn expect_whole_game(game: Game, failures: [Int], run: Run, log: Str) {
   // The model knows nothing of the delays or the capacity.
-  var plain = Model(game.starters)
+  var plain = Model(game.starters, game.is_order_sent)
   for step in game.steps { _ = plain.handle(step) }
   _ = plain.end_clock()
 
@@ -106,9 +108,33 @@ test "P4, P5: so does any order of the tasks" {
   expect_whole_game(game, failures, run, log)
 }
 
+// All that a game prints, with the delays that the seed gives it.
+fn whole_output(game: Game, capacity: Int, seed: u64) -> Text {
+  (run, log) = play_with(scenario_file(game, capacity, seed).0, write_time: 0s)
+  log + summary.parts(run, reports_minutes: true).join("")
+}
+
+fn with_new_id(line: Str, new_ids: Map<Text, Text>) -> Text {
+  fields = line.split(' ').list()
+  if not ["SHOT", "REVISE", "VOID", "SKIPPED", "CHANGED"].has(fields[0]) { return line }
+  "{fields[0]} {new_ids[fields[1]]} {fields[2..].join(" ")}".trim_end()
+}
+
+test "P10: with order sent, renaming the IDs changes nothing else in the output" (
+  seed: u64,
+  capacity: SmallCapacity,
+) {
+  sim.set_max_delay(0ms)
+  game = Game { ..games.either(seed, 40), is_order_sent: true }
+  new_ids = games.shuffled_ids(seed +% 2)
+  output = whole_output(game, capacity, seed +% 1)
+  expect whole_output(game.renamed(new_ids), capacity, seed +% 1)
+    == output.lines().map(line => "{with_new_id(line, new_ids)}\n").join("")
+}
+
 // The model's book, if it has just the events that are in this run's.
-fn model_of_book(run: Run, starters: Starters) -> Model {
-  var plain = Model(starters)
+fn model_of_book(run: Run, game: Game) -> Model {
+  var plain = Model(game.starters, game.is_order_sent)
   for event in run.joiner.book.shots.events() {
     _ = plain.handle(:shot(model.ShotPut {
       id: event.place.id,
@@ -140,5 +166,5 @@ test "P4: the log matches the book when a run is stopped, or feeds time out and 
   (file, _) = scenario_file(game, capacity, seed +% 1)
   ending = each("stop {seed % 4000}\ntimeout 2000", "retries 1\ntimeout 500")
   (run, log) = play(file.replace("timeout 86400000", ending))
-  expect last_rows(log) == Map.of_pairs(model_of_book(run, game.starters).walk().rows)
+  expect last_rows(log) == Map.of_pairs(model_of_book(run, game).walk().rows)
 }

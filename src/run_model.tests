@@ -17,6 +17,7 @@ pub data Plan {
   backoff: Int,
   stop: Int?,
   reports_minutes: Bool,
+  is_order_sent: Bool,
 }
 
 pub fn Plan.file(self) -> Text {
@@ -34,6 +35,7 @@ pub fn Plan.file(self) -> Text {
 
   if @stop is some(stop) { file += "stop {stop}\n" }
   if @reports_minutes { file += "report minutes\n" }
+  if @is_order_sent { file += "order sent\n" }
   file + "retries {@retries}\nbackoff {@backoff}\n"
 }
 
@@ -57,7 +59,7 @@ pub data Ending { output: Text, exit_code: Int }
 // has to keep all others 200 ms apart, and no delay may equal the timeout.
 pub fn Plan.endings(self) -> List<Ending> {
   var start = World {
-    joined: Model(@starters),
+    joined: Model(@starters, @is_order_sent),
     readers: model.feed_names.map(feed => Reader { feed }),
   }
 
