@@ -33,6 +33,12 @@ pub type Joiner {
     if @waiting_subs.events.has(event) or @book.subs.has(event) { game.is_placed_by_kind(event) }
   }
 
+  // Every event has its ID's turn, so a correction that waits has that of the event it will
+  // replace.
+  claim @shot_turns.order == @sub_turns.order
+  claim has_turns_from(@shot_turns, @waiting_shots, @book.shots)
+  claim has_turns_from(@sub_turns, @waiting_subs, @book.subs)
+
   // The watermark never falls, and the settings never change.
   claim every method {
     @watermark >= old @watermark and @book.starters == old @book.starters
@@ -40,6 +46,7 @@ pub type Joiner {
   claim every method {
     @waiting_shots.capacity == old @waiting_shots.capacity
       and @waiting_subs.capacity == old @waiting_subs.capacity
+      and @shot_turns.order == old @shot_turns.order
   }
 
 pub spec fn is_split_at<Play, State>(
@@ -49,6 +56,26 @@ pub spec fn is_split_at<Play, State>(
 ) -> Bool {
   (every event in waiting.events { event.place.time > watermark })
     and every place: Place { in_force.play_at(place) is none or place.time <= watermark }
+}
+
+pub spec fn has_turns_from<Play, State>(
+  keeper: TurnKeeper,
+  waiting: Buffer<Play>,
+  in_force: Timeline<Play, State>,
+) -> Bool {
+  (every event in waiting.events { keeper.agrees_with(event.place) })
+    and every place: Place { in_force.play_at(place) is none or keeper.agrees_with(place) }
+}
+
+// P10 and P11: with `order sent`, no ID decides which of a feed's events in the book comes first,
+// and without it, no turn does.
+pub proof fn breaks_ties_as_set(joiner: Joiner, a: Place, b: Place) {
+  require (joiner.book.shots.play_at(a) is not none and joiner.book.shots.play_at(b) is not none)
+    or (joiner.book.subs.play_at(a) is not none and joiner.book.subs.play_at(b) is not none)
+  claim (a < b) == match joiner.shot_turns.order {
+    :as_sent => (a.time, a.is_check, a.turn) < (b.time, b.is_check, b.turn)
+    :by_id => (a.time, a.is_check, a.id) < (b.time, b.is_check, b.id)
+  }
 }
 
 // R5 and R6, for a put or a void.
@@ -92,13 +119,15 @@ pub spec fn is_admitted<Play: Equal, State>(
     }
 }
 
-// The change asks for what the book has already.
+// The change asks for what the book has already. A feed doesn't send a turn, so any will do.
 pub spec fn is_moot<Play: Equal, State>(
   change: Change<Play>,
   in_force: Timeline<Play, State>,
 ) -> Bool {
   match change {
-    :put(event) => in_force.has(event)
+    :put(event) => any turn: Size {
+      in_force.play_at(Place { ..event.place, turn }) == event.play
+    }
     :void(id) => every entry in in_force.entries.entries() { entry.key.id != id }
   }
 }
@@ -106,6 +135,8 @@ pub spec fn is_moot<Play: Equal, State>(
 pub fn Joiner.new(starters: Lineups, capacity: Capacity, order: Order) -> Joiner {
   proved require starters.is_legal()
   claim result.highest_tick == 0
+  claim result.shot_turns.order == order
+  claim result.shot_turns.turns.is_empty() and result.sub_turns.turns.is_empty()
   claim result.watermark < 0 and result.book.starters.value == starters
   claim result.waiting_shots.capacity == capacity and result.waiting_subs.capacity == capacity
 
@@ -168,14 +199,41 @@ pub fn Joiner.handle(edit self, feed: Feed, take message: Message) -> Text {
   claim @highest_tick
     == if old message is :tick(time) { max(old @highest_tick, time) } else { old @highest_tick }
 
+  // R15. Nothing but a feed's own puts and voids changes its turns, as P5 needs.
   claim if old message is :shot(change) {
-    is_applied(change, @watermark, old @waiting_shots, old @book.shots, @waiting_shots, @book.shots)
+    @shot_turns.follows(old @shot_turns, change)
+  } else {
+    identical(@shot_turns, old @shot_turns)
+  }
+
+  claim if old message is :sub(change) {
+    @sub_turns.follows(old @sub_turns, change)
+  } else {
+    identical(@sub_turns, old @sub_turns)
+  }
+
+  claim if old message is :shot(change) {
+    is_applied(
+      @shot_turns.stamped(change),
+      @watermark,
+      old @waiting_shots,
+      old @book.shots,
+      @waiting_shots,
+      @book.shots,
+    )
   } else {
     is_admitted(@watermark, old @waiting_shots, old @book.shots, @waiting_shots, @book.shots)
   }
 
   claim if old message is :sub(change) {
-    is_applied(change, @watermark, old @waiting_subs, old @book.subs, @waiting_subs, @book.subs)
+    is_applied(
+      @sub_turns.stamped(change),
+      @watermark,
+      old @waiting_subs,
+      old @book.subs,
+      @waiting_subs,
+      @book.subs,
+    )
   } else {
     is_admitted(@watermark, old @waiting_subs, old @book.subs, @waiting_subs, @book.subs)
   }
@@ -190,23 +248,24 @@ pub fn Joiner.handle(edit self, feed: Feed, take message: Message) -> Text {
       @highest_tick = max(@highest_tick, time)
     }
     :end => if feed is :clock { reached = buffer.after_game }
-    :shot(sent) => {
-      change = @shot_turns.stamp(sent)
-      withdrawn = apply(change, @watermark, edit @waiting_shots, edit @book.shots)
+    :shot(change) => {
+      withdrawn = apply(change, @watermark, edit @shot_turns, edit @waiting_shots, edit @book.shots)
       if withdrawn is some(id) { @log.add_void(id) }
     }
-    :sub(sent) => {
-      change = @sub_turns.stamp(sent)
-      _ = apply(change, @watermark, edit @waiting_subs, edit @book.subs)
-    }
+    :sub(change) =>
+      _ = apply(change, @watermark, edit @sub_turns, edit @waiting_subs, edit @book.subs)
   }
 
+  prove has_turns_from(@shot_turns, @waiting_shots, @book.shots)
+  prove has_turns_from(@sub_turns, @waiting_subs, @book.subs)
   if reached > @watermark {
     @watermark = reached
     admit_due(reached, edit @waiting_shots, edit @book.shots)
     admit_due(reached, edit @waiting_subs, edit @book.subs)
   }
 
+  prove has_turns_from(@shot_turns, @waiting_shots, @book.shots)
+  prove has_turns_from(@sub_turns, @waiting_subs, @book.subs)
   for (place, row) in @book.settle() { @log.add_row(place.id, row) }
   @log.take_lines()
 }
@@ -220,6 +279,12 @@ fn admit_due<Play: Copy + Equal, State>(
   claim identical(in_force.settled, (old in_force).settled)
     and waiting.capacity == old waiting.capacity
   claim is_admitted(watermark, old waiting, old in_force, waiting, in_force)
+  claim every place: Place {
+    in_force.play_at(place) is none
+      or (old in_force).play_at(place) is not none
+      or any event in (old waiting).events { event.place == place }
+  }
+
   claim if (every place: Place {
     (old in_force).play_at(place) is none or place.time <= watermark
   }) {
@@ -238,6 +303,12 @@ fn admit_due<Play: Copy + Equal, State>(
         or (old in_force).play_at(place) is not none
     }
 
+    invariant every place: Place {
+      in_force.play_at(place) is none
+        or (old in_force).play_at(place) is not none
+        or any each in due { each.place == place }
+    }
+
     invariant every each: Event<Play> {
       in_force.has(each)
         == (due[..at].has(each)
@@ -249,17 +320,26 @@ fn admit_due<Play: Copy + Equal, State>(
   }
 }
 
-// Applies R5 and R6 to one feed's events. If an ID leaves the book, returns it.
+// Applies R5, R6 and R15 to one feed's events. If an ID leaves the book, returns it.
 fn apply<Play: Equal, State>(
   take change: Change<Play>,
   watermark: Watermark,
+  edit keeper: TurnKeeper,
   edit waiting: Buffer<Play>,
   edit in_force: Timeline<Play, State>,
 ) -> Text? {
-  proved require waiting.has_room()
+  proved require waiting.has_room() and has_turns_from(keeper, waiting, in_force)
+  claim keeper.follows(old keeper, old change) and has_turns_from(keeper, waiting, in_force)
   claim identical(in_force.settled, (old in_force).settled)
     and waiting.capacity == old waiting.capacity
-  claim is_applied(old change, watermark, old waiting, old in_force, waiting, in_force)
+  claim is_applied(
+    keeper.stamped(old change),
+    watermark,
+    old waiting,
+    old in_force,
+    waiting,
+    in_force,
+  )
   claim if is_moot(old change, old in_force) {
     result is none and in_force.unsettled == (old in_force).unsettled
   }
@@ -268,7 +348,7 @@ fn apply<Play: Equal, State>(
     is_split_at(watermark, waiting, in_force)
   }
 
-  match take change {
+  match keeper.stamp(change) {
     :put(event) => {
       waiting.discard(event.place.id)
       if buffer.is_due(event.place, watermark) { in_force.put(event) } else { waiting.hold(event) }

@@ -91,7 +91,7 @@ pub spec fn refused_ids(home: [Text], away: [Text], subs: [Event<Move>]) -> [Tex
     + if takes_effect(floor, last.play) { [] } else { [last.place.id] }
 }
 
-// Game order is by time, then shots, substitutions, floor checks, then by ID.
+// Game order is by time, then shots, substitutions, floor checks, then by turn or ID.
 pub spec fn comes_before(earlier: Happening, later: Happening) -> Bool {
   match (earlier, later) {
     (:shot(a), :shot(b)) => a.place < b.place
