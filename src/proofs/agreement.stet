@@ -34,6 +34,8 @@ pub proof fn lineups_are_true(book: Book, count: Int, team: Team) {
   if count == 0 { return }
   lineups_are_true(book, count - 1, team)
   prove has_right_lineup(book.subs.entries, count - 1, book.starters)
+
+  // The last move changes the rules' floor just as it changes the book's lineup.
   floor_follows(book.starters.of(team), team, subs[..count])
 }
 
