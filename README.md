@@ -49,6 +49,17 @@ The summary then also has a `PLAYER` line for d, and these:
     UNIT H a 0:09 0 0
     UNIT A x 1:30 0 3
 
+Within a second, events of one kind go by ID, so s10 comes before s9. With the setting `order sent`
+they go in the order that their feed sent them:
+
+    order sent
+    shot 0 put s9 30 H a 0
+    shot 0 put s10 30 H a 1
+    shot 0 put s9 30 H a 1
+
+Here s9 is the first free throw, since a correction keeps its turn, whether its event is in the book
+or still waits for the clock. To move an event to the back of its second, `void` it and put it again.
+
 ## What's proved
 The proofs cover what happens to a message once the joiner has it, up to the rows and the figures.
 They stop before those are written as text. They're about calls that return, so they don't rule out
@@ -73,6 +84,11 @@ a panic or a hang, and they assume that a score fits in 64 bits.
   which rests on a check at run time that each message is marked with its kind. The checks found for
   `CHANGED` are just those that changed who is on the floor, in game order, with just the players
   who left and came on.
+- **Turns (R15, and the core of P10 and P11), in `ordering` and `joiner`.** With `order sent`, an ID
+  that's new or was voided gets a turn behind all the others of its feed, and a correction keeps its
+  turn. Neither the clock nor the other feed changes a turn, and no ID decides which of two events
+  in the book comes first. Without the setting, no turn does. That the whole output is then the same
+  under other IDs, or as it was before the setting, is only tested.
 - **The rows (R8), in `timeline` and `book`.** After each message, every shot's row has the score
   and the lineups that a walk of the whole book would give it, though only a part is walked. The
   book gives the log, in game order, just the rows that changed and those of the shots that were
@@ -97,8 +113,11 @@ a panic or a hang, and they assume that a score fits in 64 bits.
 - **The log's text (R9, R10),** with its versions, `VOID` lines and `off` marks, is compared with a
   plain model of the spec after each generated message. The games have 1 to 5 starters a side,
   floor checks of 1 to 5 names, names and IDs of every allowed kind, and times from 0 to 36000.
+  Each is played with and without `order sent`, here and in the whole runs below.
 - **P4, and P5's same summary,** are tested against that model over whole runs, with generated
   delays, failures and capacities, with fast and slow output, and in varied orders of the tasks.
+- **P10** is tested by playing a game again with its IDs swapped around. Nothing else in the log or
+  the summary may differ. **P11** rests on the model and the earlier tickets' examples.
 - **The readers, the summary's text and the exit code.** Generated runs of the real `main` fail,
   time out, go down and are stopped. All their output and their exit code have to be what a second
   model works out from the scenario alone. Where happenings tie, it allows each order of them.
@@ -110,9 +129,9 @@ a panic or a hang, and they assume that a score fits in 64 bits.
 
 ## Speed
 A message costs about as much as the stretch of the game that it changes, and a million shots in
-order take 4 to 5 s and about 500 MB. The slowest case is substitutions that arrive in reverse game
-order, each changing the lineup at all the later ones: 500 take 0.1 s, 5,000 take 9 s and 20,000
-nearly 3 minutes.
+order take 3 to 5 s and about 570 MB, or 640 MB with `order sent`. The slowest case is substitutions
+that arrive in reverse game order, each changing the lineup at all the later ones: 500 take 0.1 s,
+5,000 take 9 s and 20,000 nearly 3 minutes.
 
 The summary walks the whole book, so P6's 500 ms is promised up to 100,000 events. The slowest such
 book that was found is all floor checks in no order, each with five new players of the longest
@@ -126,10 +145,11 @@ Each real wait runs about 0.2 ms over, so 2,000 steps of 1 ms take about 2.4 s.
 ## The code
 `main` reads the `scenario`, whose script only `playback` may look into. That provides the port
 `Outside` in `feeds`, where real devices would go. `readers` makes the calls and the writes, and
-`run` and `health` decide when to call. `joiner` takes each message through a `buffer` into the
-`book`, which keeps a `timeline` for each feed, and `log` words the rows that changed. `summary`
-prints the `tally`, the `corrections` that floor checks made, and the `minutes`. In the code, a move
-is a substitution or a floor check.
+`run` and `health` decide when to call. `joiner` has `ordering` give each event its turn, and takes
+it through a `buffer` into the `book`, which keeps a `timeline` for each feed. `log` words the rows
+that changed. `summary` prints the `tally`, the `corrections` that floor checks made, and the
+`minutes`. In the code, a move is a substitution or a floor check. A `Turn` in `run` and `readers`
+is a feed's turn to be called, and has nothing to do with an event's.
 
 `rules` has R8, R12 and R13 in the spec's words, for the claims, and src/proofs/ has the lemmas. The
 tests' models are model.tests and run_model.tests, and games.tests generates their input.
