@@ -58,7 +58,7 @@ they go in the order that their feed sent them:
     shot 0 put s9 30 H a 1
 
 Here s9 is the first free throw, since a correction keeps its turn, whether its event is in the book
-or still waits for the clock. To move an event to the back of its second, `void` it and put it again.
+or still waits for the clock. To move an event to the back of its second, `void` it and resend it.
 
 ## What's proved
 The proofs cover what happens to a message once the joiner has it, up to the rows and the figures.
