@@ -62,8 +62,10 @@ or still waits for the clock. To move an event to the back of its second, `void`
 
 ## What's proved
 The proofs cover what happens to a message once the joiner has it, up to the rows and the figures.
-They stop before those are written as text. They're about calls that return, so they don't rule out
-a panic or a hang, and they assume that a score fits in 64 bits.
+Reading the file, passing on its settings and messages, and writing the answers as text are only
+tested. The proofs don't rule out a panic or a hang, and they assume that a score fits in 64 bits.
+They also rest on a check at run time of every answer: that its feed was being called and may send
+such a message, and that floor checks and substitutions are marked as what they are.
 
 - **Waiting (P1, R3 to R6), in `buffer` and `joiner`.** Each waiting event is either released or
   kept, and is released exactly when its T is at or below the watermark. The watermark follows the
@@ -71,29 +73,27 @@ a panic or a hang, and they assume that a score fits in 64 bits.
   below it still waits. Each message changes just the events that R5 and R6 say. An ID has at most
   one event in its feed's buffer and one in the book, and a buffer is in game order. All this
   holds for floor checks as it does for substitutions.
-- **Room (P5's limit, R7), in `run`.** A buffer never holds more than its capacity. A feed is given
-  a turn to call only while it's live and has room, and a run that isn't over always has such a
-  feed. This rests on a check at run time, that each answer comes from a feed that has a turn, and
-  is of that feed's kind.
+- **Room (P5's limit, R7), in `run`.** A buffer never holds more than its capacity. A call is
+  granted only to a feed that has room and hasn't ended or gone down, and a run that isn't over
+  always has such a feed. When a run is over (R11) is only tested.
 - **Substitutions (P2), in `lineup`.** One is allowed exactly when OUT is on the floor for its team
   and IN isn't, and then IN takes OUT's place. A refusal changes nothing. The two lineups are always
   of one size, and sorted, with no name twice.
 - **Floor checks (R8, P7), in `lineup`, `rules` and `corrections`.** One takes effect exactly when
   it names as many players as started, and the team's lineup is then those players. From there on,
-  that lineup depends on nothing earlier. It comes after the shots and substitutions of its second,
-  which rests on a check at run time that each message is marked with its kind. The checks found for
-  `CHANGED` are just those that changed who is on the floor, in game order, with just the players
-  who left and came on.
-- **Turns (R15, and the core of P10 and P11), in `ordering` and `joiner`.** With `order sent`, an ID
+  that lineup depends on nothing earlier. A check comes after the shots and substitutions of its
+  second. The checks found for `CHANGED` are just those that changed who is on the floor, in game
+  order, with just the players who left and came on.
+- **Turns (R15, and part of P10 and P11), in `ordering` and `joiner`.** With `order sent`, an ID
   that's new or was voided gets a turn behind all the others of its feed, and a correction keeps its
-  turn. Neither the clock nor the other feed changes a turn, and no ID decides which of two events
-  in the book comes first. Without the setting, no turn does. That the whole output is then the same
-  under other IDs, or as it was before the setting, is only tested.
-- **The rows (R8), in `timeline` and `book`.** After each message, every shot's row has the score
-  and the lineups that a walk of the whole book would give it, though only a part is walked. The
-  book gives the log, in game order, just the rows that changed and those of the shots that were
-  put. An exact repeat of a shot in the book prints nothing, and nor does voiding a shot that isn't
-  in it (R9). That each of those rows gets its line, and no other does, is only tested.
+  turn. Neither the clock nor the other feed changes a turn. In the book, events of one kind in one
+  second go by turn with the setting, and by ID without it. That renaming the IDs changes no figure
+  (P10), and that a file without the setting gives its old answer (P11), are only tested.
+- **The rows (R8, part of R9), in `timeline`, `book` and `joiner`.** After each message, every
+  shot's row has the score and the lineups that a walk of the whole book would give it. Every row
+  that's new or changed is found, in game order. An exact repeat of a shot in the book prints
+  nothing, and nor does voiding a shot that isn't in it. For any other message, it's only tested
+  that each new or changed row is printed, and that no unchanged row is printed again.
 - **The box score (P3, R12), in `tally` and `book`.** It takes every event of the book, in game
   order. It has just the players that R12 lists, each with the points and plus-minus that R12 gives
   them, and skips just the substitutions and floor checks that R8 refuses. A team's score is the sum
