@@ -56,3 +56,50 @@ These are known gaps, and each looks deliberate. The examples start with a alone
   freezing the process across answers, a deadline and the stop.
 - 400,000 events in one second, 36,000 ticks over full buffers, and 200,000 voids of one ID each
   took under 2 s. 5,000 substitutions in reverse order took 3 s, which the spec allows.
+
+## 2027-01-06, at aa47a6e (a second look at the same code)
+I looked where the review above didn't, and also found no wrong answer, lost event or panic. Its bug
+and its questions are still open. P6 can be missed in one more way, far beyond any real game.
+
+### Bug, very small: unused steps can delay the exit past P6's 500 ms
+The book has one shot, and the stop comes before any of the 8 million floor checks (1.5 GB) is sent:
+
+    awk 'BEGIN {
+      print "starters H a b c d e\nstarters A v w x y z\nstop 500\nshot 0 put s 1 H a 2"
+      for (k = 0; k < 5; k++) names = names sprintf(" p%031d", k)
+      for (i = 0; i < 8000000; i++) print "sub 1000 floor f" i " 5 H" names
+    }' > big.txt
+    tmp/main big.txt | {
+      read -r _; start=$(date +%s%3N); cat > /dev/null; echo $(($(date +%s%3N) - start - 500))
+    }
+
+- **Right answer:** at most 500, the milliseconds from the stop to the exit. P6 limits only the size
+  of the book, and "Limits" says that the file and its steps have no limit but memory.
+- **What it did:** 556 to 636 in five runs on four cores. With a million such steps, 74 to 91.
+
+### For the owner to decide
+1. **Should Ctrl-C count as the operator's stop?** Today only the `stop` setting does. SIGINT,
+   SIGTERM or SIGHUP during a run leaves the log as it stands, with no summary, and so no `HELD`
+   line for a waiting shot. SPEC.md says that the summary follows "however the run ends", but it
+   names no signals and has the file play the operator, so I don't count this as a bug.
+2. **Should a refused event be able to lengthen the game?** R13 says so. With `report minutes`,
+   `clock 0 tick 2880` and a mistyped `sub 0 put u 28000 H q r`, every starter has played 466:40, not
+   48:00. The run exits 0, and `SKIPPED u` suggests that the event changed nothing.
+
+### What I tried, with no fault found
+- 1,200 long games of 500 to 3,000 puts and floor checks through the built program, against a new
+  model. They had voids of whole stretches, names and IDs with long common prefixes, players called
+  `off`, `end` or `void`, failed calls and both orders. I compared the final rows and the summary,
+  and checked that each of 51 million lines in the logs had the right version and was no repeat.
+- The summary, which is worked out on several threads, was the same in 160 runs of one book of
+  40,000 events on one to four cores.
+- Output to a terminal, a socket and a pipe, each blocking and not. A terminal that's paused or
+  hung up, a file's size limit, two runs sharing a pipe, and output appended to the scenario itself.
+- Standard error closed or full, no environment, a deleted working folder, a small stack and few
+  file descriptors.
+- 2 million failed calls, 15,000 timeouts, 3.6 million ticks, a million IDs put and nearly all
+  voided, and feeds that resend their whole history. Each took under 6 s. A minute of waiting on a
+  day-long call and backoff used no processor time to speak of.
+- A 4.4 GB file through a pipe, a 200 MB comment, and a number with 10 million leading zeros.
+- A stop while 100,000 rows of the longest names are being revised (at most 141 ms), and the clock
+  going down over two full buffers of 10,000, or during another feed's backoff.
