@@ -3,6 +3,10 @@
 # floor checks that bring on five new players with the longest names.
 set -eu
 
+# The timed scripts take turns, so that none is slowed by another's load.
+exec 9< "$PROGRAM"
+flock 9
+
 # The checks arrive in no order. The last revises the only shot, which marks the run's end.
 awk 'BEGIN {
   print "starters H a b c d e\nstarters A v w x y z\nreport minutes\nshot 0 put s 1 H a 2"

@@ -3,6 +3,10 @@
 # silent, and that it exits within 500 ms of the operator's stop (P6).
 set -eu
 
+# The timed scripts take turns, so that none is slowed by another's load.
+exec 9< "$PROGRAM"
+flock 9
+
 cat > game <<'END'
 starters H a
 starters A x

@@ -1,8 +1,9 @@
 #!/bin/sh
-# Checks on the real clock that steps which are never used don't delay $PROGRAM's exit (P6).
+# Checks on the real clock that, however a run ends, the steps that it never used don't delay
+# $PROGRAM's exit (P6).
 set -eu
 
-# The timed scripts take turns, so that this one's load doesn't slow the others.
+# The timed scripts take turns, so that none is slowed by another's load.
 exec 9< "$PROGRAM"
 flock 9
 
@@ -11,15 +12,30 @@ now_ms() { echo $(($(date +%s%N) / 1000000)); }
 # Short names take as long to free as long ones, and need less memory.
 unused_steps() { yes 'sub 1000 floor f 5 H a b c d e' | head -n 16000000; }
 
-{
-  printf 'starters H a\nstarters A x\nshot 0 put s 1 H a 2\nstop 500\n'
-  unused_steps
-} | { "$PROGRAM" /dev/stdin 2> err || echo $? > code; } | {
-  read -r _
-  now_ms > start_ms
-  cat > out
+# The lines of `ending` end the run after 500 ms. `reader` takes the output after its first line.
+expect_prompt_exit() {
+  expected_code=$1
+  ending=$2
+  reader=${3:-cat}
+  echo 0 > code
+  {
+    printf 'starters H a\nstarters A x\nclock 0 tick 1\nshot 0 put s 1 H a 2\n%b\n' "$ending"
+    unused_steps
+  } | { "$PROGRAM" /dev/stdin 2> err || echo $? > code; } | {
+    read -r _
+    now_ms > start_ms
+    $reader > out
+  }
+  delay=$(($(now_ms) - $(cat start_ms) - 500))
+  if [ "$delay" -gt 500 ] || [ "$(cat code)" != "$expected_code" ]; then
+    printf '%s: exit %s came %s ms after the end\n' "$ending" "$(cat code)" "$delay"
+    touch failed
+  fi
+  [ "$reader" != cat ] || grep -qx 'FINAL 2-0' out
 }
-delay=$(($(now_ms) - $(cat start_ms) - 500))
-[ "$delay" -le 500 ] || { echo "the exit came $delay ms after the stop"; exit 1; }
-[ "$(cat code)" = 3 ]
-grep -qx 'FINAL 2-0' out
+
+expect_prompt_exit 3 'stop 500'
+expect_prompt_exit 0 'sub 500 end'
+expect_prompt_exit 1 'retries 0\nclock 500 fail'
+expect_prompt_exit 6 'shot 500 void s' true
+[ ! -e failed ]
