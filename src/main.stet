@@ -21,7 +21,7 @@ fn main() -> u8 {
     }
   }
 
-  play(given) catch e { io.report(6, "courtside: cannot write {e}") }
+  play(given)
 }
 
 fn load(path: Path) -> Scenario { scenario.parse(io.read(path)) }
@@ -32,17 +32,22 @@ fn play(take given: Scenario) -> never {
   Scenario { starters, capacity, policy, reports_minutes, order, script } = take given
   var run = Run(Joiner(starters, capacity, order), policy)
 
-  // Unlike a print, `write_stdout` lets the calls under way go on while nobody reads the output.
+  // This quits while it still holds the book and the unused steps, since freeing millions of them
+  // would only delay the exit (P6).
   with Cues = script, Outside = Playback {} {
-    readers.follow(edit run, lines => io.write_stdout(lines))
+    tasks.quit(print_run(edit run, reports_minutes) catch e {
+      io.report(6, "courtside: cannot write {e}")
+    })
   }
-
-  for part in summary.parts(run, reports_minutes) { io.write_stdout(part) }
-  exit(run)
 }
 
-// Quits while the run is still borrowed, since freeing a large book would only delay the exit (P6).
-fn exit(run: Run) -> never { tasks.quit(report_ending(run)) }
+// Returns the exit code.
+fn print_run(edit run: Run, reports_minutes: Bool) -> u8 {
+  // Unlike a print, `write_stdout` lets the calls under way go on while nobody reads the output.
+  readers.follow(edit run, lines => io.write_stdout(lines))
+  for part in summary.parts(run, reports_minutes) { io.write_stdout(part) }
+  report_ending(run)
+}
 
 fn report_ending(run: Run) -> u8 {
   states = Feed.all.map(feed => run.health(feed).state)
