@@ -1,6 +1,8 @@
 // These tests run the real main on a simulated machine.
 import sim
-import server/scenarios { CommandResult, run_command, start_command }
+import tasks
+import unix { SignalKind }
+import server/scenarios { CommandResult, HostProcess, run_command, start_command }
 import ./games
 import ./run_model { Ending, Plan }
 
@@ -245,6 +247,43 @@ test "the stop leaves events held" with scenarios {
     exit_code: 3,
     stderr: stopped,
   )
+}
+
+const stop_signals: List<SignalKind> = [:int, :term, :hup]
+
+fn outcome_of(process: HostProcess) -> CommandResult {
+  exit_code = process.wait_for_exit(500ms) else panic("the exit is late (P6)")
+  CommandResult { exit_code, stdout: process.stdout(), stderr: process.stderr() }
+}
+
+test "a signal is the operator's stop" with scenarios {
+  file = """
+    starters H a
+    starters A x
+    timeout 9000
+    clock 0 tick 10
+    clock 0 silence
+    shot 0 put s1 5 H a 2
+    shot 0 put s2 20 A x 3
+    """
+  output = """
+    SHOT s1 1 5 H a 2 2-0 a x
+    HELD shot s2
+    PLAYER H a 2 +2
+    PLAYER A x 0 -2
+    FINAL 2-0
+    FEED clock stopped 0
+    FEED shot ended 0
+    FEED sub ended 0
+    """
+  signal = each(stop_signals)
+  on_machine(file, () => {
+    process = start_command("g.txt")
+    _ = tasks.sleep(600ms)
+    process.signal(signal)
+    expect outcome_of(process)
+      == CommandResult { exit_code: 3, stdout: "{output}\n", stderr: stopped }
+  })
 }
 
 test "an older version stays in force while a newer one waits" with scenarios {
