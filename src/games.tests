@@ -138,7 +138,7 @@ pub fn Game.troubled_plan(self, seed: u64, spread: Int) -> Plan {
 }
 
 // Delays are whole beats and a timeout ends on a half, so happenings tie or are 200 ms apart (R1).
-const beat = 400
+pub const beat = 400
 
 fn pick<T: Copy + Owned>(edit rng: Rng, choices: [T]) -> T { choices[rng.below(choices.size)] }
 

@@ -1,4 +1,5 @@
 // These tests run the real main on a simulated machine.
+import random
 import sim
 import tasks
 import unix { SignalKind }
@@ -856,17 +857,18 @@ test "P5: a correction keeps its turn whether or not its event still waits" with
 }
 
 // The whole output, the exit code and the message are what the model of a run gives.
+fn expect_modeled_outcome(plan: Plan, outcome: CommandResult) {
+  expect plan.endings().has(Ending { output: outcome.stdout, exit_code: outcome.exit_code })
+  expect outcome.stderr == match outcome.exit_code {
+    1 => feed_down
+    3 => stopped
+    else => ""
+  }
+}
+
 fn expect_modeled_run(plan: Plan) {
   sim.set_max_delay(0ms)
-  on_machine(plan.file(), () => {
-    outcome = run_command("g.txt")
-    expect plan.endings().has(Ending { output: outcome.stdout, exit_code: outcome.exit_code })
-    expect outcome.stderr == match outcome.exit_code {
-      1 => feed_down
-      3 => stopped
-      else => ""
-    }
-  })
+  on_machine(plan.file(), () => expect_modeled_outcome(plan, run_command("g.txt")))
 }
 
 test "a run that's stopped, times out or goes down ends as in the model" (seed: u64)
@@ -882,6 +884,34 @@ test "so does any order of the tasks" with scenarios {
   seed = u64(each(0..6))
   plan = games.wide(seed, 8).troubled_plan(seed, spread: 3)
   simulate(only: [], () => expect_modeled_run(plan))
+}
+
+// Sends up to three signals together, at any beat. That may be after the plan's own stop or end.
+fn expect_signaled_run(plan: Plan, seed: u64, beats: Int) {
+  sim.set_max_delay(0ms)
+  var rng = random.new(seed)
+  time = games.beat * (1 + rng.below(beats))
+  signals = List.filled_by(1 + rng.below(3), _ => stop_signals[rng.below(stop_signals.size)])
+  on_machine(plan.file(), () => {
+    process = start_command("g.txt")
+    _ = tasks.sleep(Duration.from_ms(time))
+    for signal in signals { process.signal(signal) }
+    expect_modeled_outcome(
+      Plan { ..plan, stop: min(time, plan.stop else time) },
+      outcome_of(process),
+    )
+  })
+}
+
+test "R16: a signal at any time ends a run as a stop then would" (seed: u64) with scenarios {
+  plan = games.either(seed, 12).troubled_plan(seed +% 1, spread: 5)
+  expect_signaled_run(plan, seed +% 2, beats: 12)
+}
+
+test "R16: so it does in any order of the tasks" with scenarios {
+  seed = u64(each(0..3))
+  plan = games.wide(seed, 8).troubled_plan(seed, spread: 3)
+  simulate(only: [], () => expect_signaled_run(plan, seed, beats: 3))
 }
 
 fn expect_refusal(arguments: Str, exit_code: Int, message: Str) {
