@@ -31,6 +31,8 @@
 12. With `order sent`, what the IDs are called never changes a score, a lineup or anyone's figures
     (P10).
 13. A file without `order sent` gives the same answer as before there was such a setting (P11).
+14. However I stop a run, short of killing it, I get one whole summary, and it agrees with the log
+    (R11, R16).
 
 ## Other rules that a user would notice
 - An argument that starts with `-`, even `--help`, is the path of a file.
@@ -38,4 +40,7 @@
 - The run starts, and `stop` counts from, when the whole file has been checked.
 - A step whose MS is 0 answers at once, and so never times out.
 - A message that's lost to a timeout takes no turn, and a lost `void` frees none.
+- A second signal ends the program by that signal, so a shell reports 130, 143 or 129. It prints no
+  message, and the output may stop in the middle of a line.
+- Under `nohup`, SIGHUP stays ignored. SIGINT stops a run even if a script started it with `&`.
 - A slow reader of standard output delays the summary and the exit, but never makes a call time out.

@@ -9,6 +9,7 @@ import ./playback { Cues, Playback }
 import ./readers
 import ./run { Run }
 import ./scenario { Scenario }
+import ./signals { FirstSignal, Flag, WithSignals }
 import ./summary
 
 fn main() -> u8 {
@@ -30,13 +31,15 @@ fn play(take given: Scenario) -> never {
   proved require given.starters.is_legal()
 
   Scenario { starters, capacity, policy, reports_minutes, order, script } = take given
-  var run = Run(Joiner(starters, capacity, order), policy)
+  with Cues = script, FirstSignal = Flag(), Outside = Playback {} {
+    signals.catch_during(() => {
+      var run = Run(Joiner(starters, capacity, order), policy)
 
-  // This quits while it still holds the book and the unused steps, since freeing millions of them
-  // would only delay the exit (P6).
-  with Cues = script, Outside = Playback {} {
-    tasks.quit(print_run(edit run, reports_minutes) catch e {
-      io.report(6, "courtside: cannot write {e}")
+      // This quits while it still holds the book and the unused steps, since freeing millions of
+      // them would only delay the exit (P6).
+      tasks.quit(print_run(edit run, reports_minutes) catch e {
+        io.report(6, "courtside: cannot write {e}")
+      })
     })
   }
 }
@@ -44,7 +47,7 @@ fn play(take given: Scenario) -> never {
 // Returns the exit code.
 fn print_run(edit run: Run, reports_minutes: Bool) -> u8 {
   // Unlike a print, `write_stdout` lets the calls under way go on while nobody reads the output.
-  readers.follow(edit run, lines => io.write_stdout(lines))
+  with Outside = WithSignals {} { readers.follow(edit run, lines => io.write_stdout(lines)) }
   for part in summary.parts(run, reports_minutes) { io.write_stdout(part) }
   report_ending(run)
 }

@@ -23,8 +23,8 @@ fn Script.next_step(edit self, feed: Feed) -> Step {
 
 fn Script.stop_time(self) -> Duration { @stop_delay }
 
-// A shared value's methods can't wait, so the script is a port of its own, which Playback calls.
-pub shared port Cues = Script { next_step, stop_time }
+// A locked value's methods can't wait, so the script is a port of its own, which Playback calls.
+pub locked port Cues = Script { next_step, stop_time }
 
 pub data Playback {}
 

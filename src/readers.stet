@@ -17,7 +17,7 @@ shared port Outbox = queue.Queue<Text> { handle }
 fn inbox(take request: queue.Request<Notice>) -> queue.Response<Notice> { Inbox.handle(request) }
 fn outbox(take request: queue.Request<Text>) -> queue.Response<Text> { Outbox.handle(request) }
 
-const turn_given = tasks.Notify.new()
+const turn_given = tasks.Notify.new().core_local()  // The thread for signals never waits on it.
 
 shared port Turns = TurnBoard { give, next }
 

@@ -1,0 +1,72 @@
+// SIGINT, SIGTERM and SIGHUP, which the operator sends to stop a run (R16).
+import cores
+import exec { Exec }
+import sockets { SignalQueue }
+import tasks
+import unix { SignalKind }
+import ./feeds { Feed, Outside }
+
+// Signals that come this soon after the first count as the same one.
+const echo_time = 200ms
+
+const signal_came = tasks.Notify.new()
+
+pub locked port FirstSignal = Flag { raise, is_raised }
+
+pub type Flag { has_come: Bool = false }
+
+pub fn Flag.new() -> Flag { Flag {} }
+
+fn Flag.raise(edit self) {
+  @has_come = true
+  signal_came.wake_all()
+}
+
+fn Flag.is_raised(self) -> Bool { @has_come }
+
+// The outside that was provided before it, except that the first signal is a stop too.
+pub data WithSignals {}
+
+pub WithSignals is Outside {
+  fn read(self, feed: Feed) -> Outside.read { Outside.read(feed) }
+
+  fn wait_for_stop(self) -> Outside.wait_for_stop {
+    (answer, is_signaled) = tasks.race(
+      () => Outside.wait_for_stop(),
+      () => signal_came.wait_until(() => FirstSignal.is_raised()),
+    )
+
+    if is_signaled { :stop } else { answer }
+  }
+}
+
+// Catches signals from now until `work` ends the program.
+//
+// They're watched from another thread. On this one, a long message or summary would keep a signal
+// waiting, so that an echo could pass for a later signal, or a later one for an echo.
+pub fn catch_during(work: concurrent fn() -> never) -> never {
+  sockets.receive_signals([:int, :term, :hup], signals => cores.each(2, core => {
+    if core == 0 { work() }
+    if wait_for_second(signals) is some(signal) { quit_by(signal) }
+  }))
+
+  panic("the work ends the program")
+}
+
+// Passes on the first signal, and returns the next one that isn't its echo.
+fn wait_for_second(signals: SignalQueue) -> SignalKind? {
+  _ = try signals.next()
+  first = Clock.monotonic()
+  FirstSignal.raise()
+  loop {
+    signal = try signals.next()
+    if Clock.monotonic() - first > echo_time { return signal }
+  }
+}
+
+fn quit_by(signal: SignalKind) -> never {
+  // If standard error is stuck too, quitting would wait 2 s to say there that output was lost.
+  if Exec.standard_stream(:error) is :ok(errors) { Net.close(errors) }
+  Signals.exit_with_signal(signal)
+  tasks.quit(signal.exit_code())
+}
