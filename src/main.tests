@@ -451,7 +451,7 @@ test "minutes run to the highest tick, and add up a lineup's spells" with scenar
   )
 }
 
-test "refused events lengthen the game, and a lineup that lasts no time is no unit" with scenarios {
+test "refused events add no time, and a lineup that lasts no time is no unit" with scenarios {
   expect_run(
     file: """
       starters H a
@@ -477,12 +477,151 @@ test "refused events lengthen the game, and a lineup that lasts no time is no un
       PLAYER A x 0 -5
       TIME H a 1:00
       TIME H b 0:00
-      TIME H c 1:00
-      TIME A x 2:00
+      TIME H c 0:01
+      TIME A x 1:01
       UNIT H a 1:00 2 0
-      UNIT H c 1:00 3 0
-      UNIT A x 2:00 0 5
+      UNIT H c 0:01 3 0
+      UNIT A x 1:01 0 5
       FINAL 5-0
+      FEED clock ended 0
+      FEED shot ended 0
+      FEED sub ended 0
+      """,
+  )
+}
+
+test "a refused substitution doesn't lengthen the game" with scenarios {
+  expect_run(
+    file: """
+      starters H a
+      starters A x
+      report minutes
+      clock 0 tick 2880
+      sub 0 put u 28000 H q r
+      """,
+    output: """
+      SKIPPED u
+      PLAYER H a 0 0
+      PLAYER A x 0 0
+      TIME H a 48:00
+      TIME A x 48:00
+      UNIT H a 48:00 0 0
+      UNIT A x 48:00 0 0
+      FINAL 0-0
+      FEED clock ended 0
+      FEED shot ended 0
+      FEED sub ended 0
+      """,
+  )
+}
+
+test "nor does a refused floor check, with order sent" with scenarios {
+  expect_run(
+    file: """
+      starters H a
+      starters A x
+      report minutes
+      order sent
+      clock 0 tick 60
+      shot 400 put s1 90 A x 0
+      sub 0 put u1 70 H a b
+      sub 0 floor f1 36000 A y z
+      """,
+    output: """
+      SHOT s1 1 90 A x 0 0-0 b x
+      SKIPPED f1
+      PLAYER H a 0 0
+      PLAYER H b 0 0
+      PLAYER A x 0 0
+      TIME H a 1:10
+      TIME H b 0:20
+      TIME A x 1:30
+      UNIT H a 1:10 0 0
+      UNIT H b 0:20 0 0
+      UNIT A x 1:30 0 0
+      FINAL 0-0
+      FEED clock ended 0
+      FEED shot ended 0
+      FEED sub ended 0
+      """,
+  )
+}
+
+test "a floor check that only confirms the lineup lengthens the game" with scenarios {
+  expect_run(
+    file: """
+      starters H a
+      starters A x
+      report minutes
+      clock 0 tick 60
+      sub 0 put u1 80 H q r
+      sub 0 floor f1 100 A x
+      sub 0 put u2 500 A x x
+      """,
+    output: """
+      SKIPPED u1
+      SKIPPED u2
+      PLAYER H a 0 0
+      PLAYER A x 0 0
+      TIME H a 1:40
+      TIME A x 1:40
+      UNIT H a 1:40 0 0
+      UNIT A x 1:40 0 0
+      FINAL 0-0
+      FEED clock ended 0
+      FEED shot ended 0
+      FEED sub ended 0
+      """,
+  )
+}
+
+test "a substitution lengthens the game once a late one lets it take effect" with scenarios {
+  expect_run(
+    file: """
+      starters H a
+      starters A x
+      report minutes
+      clock 0 tick 60
+      sub 400 put u2 200 H b c
+      sub 0 put u1 30 H a b
+      """,
+    output: """
+      PLAYER H a 0 0
+      PLAYER H b 0 0
+      PLAYER H c 0 0
+      PLAYER A x 0 0
+      TIME H a 0:30
+      TIME H b 2:50
+      TIME H c 0:00
+      TIME A x 3:20
+      UNIT H b 2:50 0 0
+      UNIT H a 0:30 0 0
+      UNIT A x 3:20 0 0
+      FINAL 0-0
+      FEED clock ended 0
+      FEED shot ended 0
+      FEED sub ended 0
+      """,
+  )
+}
+
+test "and no longer does once a void has it refused" with scenarios {
+  expect_run(
+    file: """
+      starters H a
+      starters A x
+      report minutes
+      sub 400 put u1 30 H a b
+      sub 0 put u2 200 H b c
+      sub 0 void u1
+      """,
+    output: """
+      SKIPPED u2
+      PLAYER H a 0 0
+      PLAYER A x 0 0
+      TIME H a 0:00
+      TIME A x 0:00
+      FINAL 0-0
       FEED clock ended 0
       FEED shot ended 0
       FEED sub ended 0
