@@ -30,9 +30,12 @@
 11. Each player's time and plus-minus are what I get by adding up the units that they're in (P9).
 12. With `order sent`, what the IDs are called never changes a score, a lineup or anyone's figures
     (P10).
-13. A file without `order sent` gives the same answer as before there was such a setting (P11).
+13. A file without `order sent` gives the same answer as before there was such a setting, except
+    where R13 has changed (P11).
 14. However I stop a run, short of killing it, I get one whole summary, and it agrees with the log
     (R11, R16).
+15. Taking a refused event out of the final book changes nothing in the summary but its `SKIPPED`
+    line (P12).
 
 ## Other rules that a user would notice
 - An argument that starts with `-`, even `--help`, is the path of a file.

@@ -73,8 +73,13 @@ pub spec fn Book.is_right(self) -> Bool {
     and identical(@subs.settled, @subs.entries)
 }
 
-pub spec fn Book.has_event_at(self, place: Place) -> Bool {
-  @shots.play_at(place) is not none or @subs.play_at(place) is not none
+// The book has a shot at this time, or a move that takes effect (R13).
+pub spec fn Book.has_play_at(self, time: Int) -> Bool {
+  subs = @subs.listed_events()
+  (any place: Place { @shots.play_at(place) is not none and place.time == time })
+    or any i, sub in subs {
+      sub.place.time == time and rules.takes_effect_at(@starters.home, @starters.away, subs, i)
+    }
 }
 
 pub spec fn Book.has_nothing_to_walk(self) -> Bool {

@@ -169,12 +169,11 @@ pub fn Joiner.has_room(self, feed: Feed) -> Bool {
 // R13
 pub fn Joiner.game_length(self) -> GameTime {
   claim result >= @highest_tick
-  claim every place: Place {
-    if @book.has_event_at(place) { place.time <= result }
+  claim every time: Int {
+    if @book.has_play_at(time) { time <= result }
   }
 
-  claim result == @highest_tick
-    or any place: Place { @book.has_event_at(place) and place.time == result }
+  claim result == @highest_tick or @book.has_play_at(result)
 
   max(@highest_tick, max(@book.shots.last_time(), @book.subs.last_time()))
 }

@@ -178,7 +178,6 @@ pub fn Model.walk(self) -> Walk {
   for name in @starters.away { walk.players[("A", name)] = Player { is_on_floor: true } }
 
   for item in @book.sorted_by(each => (each.time(), each.rank(), @tiebreak(each))) {
-    walk.play_until(item.time())
     match item {
       :shot(shot) => walk.shoot(shot)
       :sub(sub) => walk.swap(sub)
@@ -191,6 +190,7 @@ pub fn Model.walk(self) -> Walk {
 }
 
 fn Walk.shoot(edit self, shot: ShotPut) {
+  @play_until(shot.time)
   team = letter(shot.is_home)
   if shot.is_home { @home += shot.points } else { @away += shot.points }
   @players.get_or_insert((team, shot.player), Player {}).points += shot.points
@@ -209,6 +209,7 @@ fn Walk.shoot(edit self, shot: ShotPut) {
 fn Walk.swap(edit self, sub: SubPut) {
   team = letter(sub.is_home)
   if @lineup(team).has(sub.leaving) and not @lineup(team).has(sub.entering) {
+    @play_until(sub.time)
     @players[(team, sub.leaving)].is_on_floor = false
     @players.get_or_insert((team, sub.entering), Player {}).is_on_floor = true
   } else {
@@ -222,6 +223,7 @@ fn Walk.confirm(edit self, floor: FloorPut, starter_count: Int) {
     return
   }
 
+  @play_until(floor.time)
   team = letter(floor.is_home)
   gone = Set.of(@lineup(team)).difference(Set.of(floor.names)).keys().sorted().join(",")
   come = Set.of(floor.names).difference(Set.of(@lineup(team))).keys().sorted().join(",")

@@ -1,4 +1,4 @@
-// P4, P5 and P10, over whole runs of generated scenarios with all three readers at work.
+// P4, P5, P10 and P12, over whole runs of generated scenarios with all three readers at work.
 import random
 import sim
 import tasks
@@ -130,6 +130,22 @@ test "P10: with order sent, renaming the IDs changes nothing else in the output"
   output = whole_output(game, capacity, seed +% 1)
   expect whole_output(game.renamed(new_ids), capacity, seed +% 1)
     == output.lines().map(line => "{with_new_id(line, new_ids)}\n").join("")
+}
+
+fn summary_lines(file: Str) -> List<Text> {
+  run = play_with(file, write_time: 0s).0
+  summary.parts(run, reports_minutes: true).join("").lines().map(line => copy line)
+}
+
+test "P12: voiding a refused event changes nothing in the summary but its SKIPPED line" (
+  seed: u64,
+) {
+  (file, _) = scenario_file(games.either(seed, 16), 64, seed +% 1)
+  lines = summary_lines(file)
+  for line in lines {
+    id = line.strip_prefix("SKIPPED ") else continue
+    expect summary_lines("{file}sub 0 void {id}\n") == lines.filter(other => other != line)
+  }
 }
 
 // The model's book, if it has just the events that are in this run's.

@@ -91,6 +91,13 @@ pub spec fn refused_ids(home: [Text], away: [Text], subs: [Event<Move>]) -> [Tex
     + if takes_effect(floor, last.play) { [] } else { [last.place.id] }
 }
 
+// The move at this index takes effect, whether or not it changes who is on the floor.
+pub spec fn takes_effect_at(home: [Text], away: [Text], subs: [Event<Move>], index: Int) -> Bool {
+  sub = subs.get(index) else return false
+  team = team_of(sub.play)
+  takes_effect(floor_after(if team == :home { home } else { away }, team, subs[..index]), sub.play)
+}
+
 // Game order is by time, then shots, substitutions, floor checks, then by turn or ID.
 pub spec fn comes_before(earlier: Happening, later: Happening) -> Bool {
   match (earlier, later) {
