@@ -49,6 +49,10 @@ The summary then also has a `PLAYER` line for d, and these:
     UNIT H a 0:09 0 0
     UNIT A x 1:30 0 3
 
+The game lasts until the highest tick, or the last shot, substitution or floor check that counts. A
+`SKIPPED` event doesn't count. But a mistyped T on one that does count, even a floor check that
+only confirms the lineup, lengthens the game for everyone on the floor. Correct it or `void` it.
+
 Within a second, events of one kind go by ID, so s10 comes before s9. With the setting `order sent`
 they go in the order that their feed sent them:
 
@@ -101,11 +105,12 @@ such a message, and that floor checks and substitutions are marked as what they 
 - **The two agree.** The final score is the last row's, and each player's points and plus-minus are
   what you get by adding up the rows.
 - **Minutes (R13, R14, P8, P9), in `joiner` and `minutes`.** The game's length is the greatest of 0,
-  the highest tick and the highest T in the book. A team's units are just the lineups that played a
-  second or are in a row, each with its seconds and its rows' points. Their times add up to the
-  length, and their points to the final score. Adding up a player's units gives the seconds that R8
-  has them on the floor, and their plus-minus in the box score. Passing the length to the units,
-  and each player's time to their line, is only tested.
+  the highest tick, and the T of each shot, and of each substitution or floor check that takes
+  effect, in the book. A team's units are just the lineups that played a second or are in a row,
+  each with its seconds and its rows' points. Their times add up to the length, and their points to
+  the final score. Adding up a player's units gives the seconds that R8 has them on the floor, and
+  their plus-minus in the box score. Passing the length to the units, and each player's time to
+  their line, is only tested.
 - **Feeds (part of R2), in `run`.** A feed is down exactly when its count of failures in a row
   exceeds `retries`, and one that has ended or is down stays so. The counting is only tested.
 
@@ -118,6 +123,7 @@ such a message, and that floor checks and substitutions are marked as what they 
   delays, failures and capacities, with fast and slow output, and in varied orders of the tasks.
 - **P10** is tested by playing a game again with its IDs swapped around. Nothing else in the log or
   the summary may differ. **P11** rests on the model and the earlier tickets' examples.
+- **P12** is tested by playing a game again with a refused event voided, for each that it has.
 - **The readers, the summary's text and the exit code.** Generated runs of the real `main` fail,
   time out, go down and are stopped. All their output and their exit code have to be what a second
   model works out from the scenario alone. Where happenings tie, it allows each order of them.

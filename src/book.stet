@@ -75,11 +75,20 @@ pub spec fn Book.is_right(self) -> Bool {
 
 // The book has a shot at this time, or a move that takes effect (R13).
 pub spec fn Book.has_play_at(self, time: Int) -> Bool {
-  subs = @subs.listed_events()
   (any place: Place { @shots.play_at(place) is not none and place.time == time })
-    or any i, sub in subs {
-      sub.place.time == time and rules.takes_effect_at(@starters.home, @starters.away, subs, i)
-    }
+    or any i, sub in @subs.listed_events() { sub.place.time == time and @takes_effect_at(i) }
+}
+
+pub spec fn Book.takes_effect_at(self, index: Int) -> Bool {
+  rules.takes_effect_at(@starters.home, @starters.away, @subs.listed_events(), index)
+}
+
+// This is the time of the last of the first `count` moves that takes effect, or 0 if none does.
+pub spec fn Book.is_last_move_time(self, time: Int, count: Int) -> Bool {
+  subs = @subs.listed_events()
+  0 <= count <= subs.size
+    and (every i in 0..count { subs[i].place.time <= time or not @takes_effect_at(i) })
+    and (time == 0 or any i in 0..count { subs[i].place.time == time and @takes_effect_at(i) })
 }
 
 pub spec fn Book.has_nothing_to_walk(self) -> Bool {
@@ -223,6 +232,29 @@ pub fn Book.lineups_for_shot(self, time: GameTime) -> Frozen<Lineups> {
 
   proof lineups_at_are_true(self, time)
   timeline.state_before(@subs.entries, start_of(time)) else @starters
+}
+
+// Leaves out the moves that are refused, and returns 0 if there are no others.
+pub fn Book.last_move_time(self) -> GameTime {
+  proved require @is_right()
+  spec all = @subs.entries.entries()
+  claim @is_last_move_time(result, all.size)
+
+  var time: GameTime = 0, before = @starters
+  spec var done = 0
+  proof timeline.keys_ascend(@subs.entries)
+  for entry in @subs.entries.iter() {
+    invariant 0 <= done <= all.size and identical(_rest.entries(), all[done..])
+    invariant before == (state_ahead_of(all, done) else @starters)
+    invariant @is_last_move_time(time, done)
+
+    proof lineups_are_true(self, done, rules.team_of(entry.value.play))
+    if before.judge(entry.value.play) is :allowed { time = entry.key.time }
+    before = entry.value.state else panic("the book is settled")
+    spec done += 1
+  }
+
+  time
 }
 
 fn Book.in_game_order(self) -> List<Happening> {

@@ -175,7 +175,7 @@ pub fn Joiner.game_length(self) -> GameTime {
 
   claim result == @highest_tick or @book.has_play_at(result)
 
-  max(@highest_tick, max(@book.shots.last_time(), @book.subs.last_time()))
+  max(@highest_tick, max(@book.shots.last_time(), @book.last_move_time()))
 }
 
 // Returns the log lines that the message decides.

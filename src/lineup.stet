@@ -112,6 +112,15 @@ pub fn Lineups.has(self, team: Team, player: Text) -> Bool {
   }
 }
 
+pub fn Lineups.judge(self, move: Move) -> Verdict {
+  claim (result == :allowed) == rules.takes_effect(@of(rules.team_of(move)), move)
+
+  match move {
+    :swap(sub) => substitute(@names(sub.team), sub.leaving, sub.entering).0
+    :check(check) => judge_check(@names(check.team), check.players)
+  }
+}
+
 pub fn Lineups.after(self, move: Move) -> Lineups {
   claim result.follow(self, move)
   claim if @is_legal() { result.is_legal() }

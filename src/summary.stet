@@ -14,12 +14,13 @@ import ./tally { Figures, Players }
 // A book of 100,000 floor checks can name half a million players, and make 90 MB of lines. To meet
 // P6 with that, the parts are worked out side by side, and aren't copied into one text.
 pub fn parts(run: Run, reports_minutes: Bool) -> List<Text> {
+  length = run.joiner.game_length()
   (box, (changed, units)) = parallel.both_complete(
     () => run.joiner.book.box_score(),
     () => parallel.both_complete(
       () => changed_lines(run.joiner.book),
       () => parallel.map(Team.all, team => if reports_minutes {
-        minutes.units(run.joiner.book, team, run.joiner.game_length())
+        minutes.units(run.joiner.book, team, length)
       } else {
         Map()
       }),
