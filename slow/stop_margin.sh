@@ -1,6 +1,6 @@
 #!/bin/sh
-# Checks on the real clock that $PROGRAM keeps P6 with room to spare on a full book: of 15 stops,
-# none may take over 500 ms, and half have to take at most 350 ms.
+# Checks on the real clock that $PROGRAM keeps P6 with room to spare on each kind of full book: of
+# 15 stops, none may take over 500 ms, and half have to take at most 300 ms.
 #
 # It takes some minutes, and needs an idle machine. Run it in an empty folder.
 set -eu
@@ -18,20 +18,29 @@ time_exit() {
   grep -q stopped err
 }
 
-# Each floor check has five new players of the longest names. After them, the feed is `silent`, or
-# keeps `correcting` an early check, which changes every lineup.
+# The book's events take their kinds in turn from the first argument, and all their players are new
+# and have the longest names. After them, the sub feed is `silent`, or keeps `correcting` an early
+# away check, which can change every lineup and row.
 write_game() {
-  awk -v then="$1" 'BEGIN {
-    print "starters H a b c d e\nstarters A v w x y z\nreport minutes\nstop 1500\ntimeout 9000"
-    print "shot 0 put s 1 H a 2"
-    for (i = 0; i < 99998; i++) {
-      printf "sub 0 floor f%d %d H", i, 1 + int(i * 36000 / 99998)
-      for (k = 0; k < 5; k++) printf " p%031d", (5 * i + k) * 104729 % 1000003
-      print ""
-    }
-    if (then == "correcting") for (i = 0; i < 1000; i++) print "sub 0 floor late 0 A v w x y q" i
-    print "sub 0 silence"
-  }' > game
+  awk -v kinds="$1" -v then="$2" '
+    function name(n) { return sprintf(" p%031d", n * 104729 % 1000003) }
+    function five(n) { return name(n) name(n + 1) name(n + 2) name(n + 3) name(n + 4) }
+    BEGIN {
+      print "starters H" five(0) "\nstarters A" five(0)
+      print "report minutes\nstop 1500\ntimeout 9000\nshot 0 put s 1 H a 2"
+      count = split(kinds, kind)
+      for (i = 1; i <= 99998; i++) {
+        event = sprintf("e%031d %d", i, 1 + int(i * 35999 / 99998))
+        next_kind = kind[1 + i % count]
+        if (next_kind == "check") print "sub 0 floor " event " H" five(5 * i)
+        if (next_kind == "away_check") print "sub 0 floor " event " A" five(5 * i)
+        if (next_kind == "swap") print "sub 0 put " event " H" name(i - 1) name(i + 4)
+        if (next_kind == "refused") print "sub 0 put " event " H nobody" name(i)
+        if (next_kind == "shot") print "shot 0 put " event " H" name(5 * i) " 2"
+      }
+      for (i = 0; then == "correcting" && i < 1000; i++) print "sub 0 floor late 0 A" five(i)
+      print "sub 0 silence"
+    }' > game
 }
 
 expect_margin() {
@@ -41,9 +50,11 @@ expect_margin() {
   usual=$(sed -n 8p delays)
   worst=$(tail -n 1 delays)
   echo "$*: usually $usual ms, and at worst $worst ms"
-  [ "$usual" -le 350 ] && [ "$worst" -le 500 ] || touch failed
+  [ "$usual" -le 300 ] && [ "$worst" -le 500 ] || touch failed
 }
 
-expect_margin silent
-expect_margin correcting
+expect_margin check silent
+for kinds in check swap refused shot 'check shot' 'check away_check'; do
+  expect_margin "$kinds" correcting
+done
 [ ! -e failed ]
