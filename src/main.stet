@@ -34,15 +34,18 @@ fn play(take given: Scenario) -> never {
   with Cues = script, FirstSignal = Flag(), Outside = Playback {} {
     signals.catch_during(() => {
       var run = Run(Joiner(starters, capacity, order), policy)
-
-      // This quits while it still holds the book and the unused steps, since freeing millions of
-      // them would only delay the exit (P6).
-      tasks.quit(print_run(edit run, reports_minutes) catch e {
+      code = print_run(edit run, reports_minutes) catch e {
         io.report(6, "courtside: cannot write {e}")
-      })
+      }
+
+      exit(run, code)
     })
   }
 }
+
+// Quits while the run is still borrowed, and inside the `with` that holds the unused steps, since
+// freeing millions of events would only delay the exit (P6).
+fn exit(_run: Run, code: u8) -> never { tasks.quit(code) }
 
 // Returns the exit code.
 fn print_run(edit run: Run, reports_minutes: Bool) -> u8 {
