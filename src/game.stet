@@ -1,5 +1,5 @@
 // The words of the game, which all other modules share. The limits come from the spec.
-import ./lineup { is_distinct }
+import ./lineup { Lineup, is_distinct }
 
 pub const max_time = 36_000
 
@@ -30,14 +30,14 @@ pub fn Slot.place(self, take id: Text) -> Place {
 pub data Shot { team: Team, player: Text, points: Points }
 pub data Substitution { team: Team, leaving: Text, entering: Text }
 
-// Who the scorer's table says is on the floor for a team.
-pub type FloorCheck { pub readonly team: Team, pub readonly players: List<Text> }
-  claim is_distinct(@players)
+// Who the scorer's table says is on the floor for a team. The names are sorted.
+pub type FloorCheck { pub readonly team: Team, pub readonly players: Lineup }
+  claim is_distinct(@players) and @players.is_sorted()
 
-pub fn FloorCheck.new(team: Team, take players: List<Text>) -> FloorCheck {
+pub fn FloorCheck.new(team: Team, players: [Text]) -> FloorCheck {
   proved require is_distinct(players)
 
-  FloorCheck { team, players }
+  FloorCheck { team, players: Frozen.of(players.sorted()) }
 }
 
 // What the sub feed reports.

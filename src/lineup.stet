@@ -2,6 +2,9 @@
 import ./game { Move, Substitution, Team }
 import ./rules
 
+// A team's players on the floor. It's shared, so that a walk of the book needn't copy their names.
+pub type Lineup = Frozen<List<Text>>
+
 pub type Verdict = allowed | refused
 
 pub spec fn is_distinct(names: [Text]) -> Bool {
@@ -41,19 +44,22 @@ pub fn judge_check(lineup: [Text], players: [Text]) -> Verdict {
   if players.size == lineup.size { :allowed } else { :refused }
 }
 
-fn lineup_after(lineup: [Text], move: Move) -> List<Text> {
+fn lineup_after(lineup: Lineup, move: Move) -> Lineup {
   match move {
-    :swap(sub) => substitute(lineup, sub.leaving, sub.entering).1
+    :swap(sub) => match take substitute(lineup, sub.leaving, sub.entering) {
+      (:allowed, names) => Frozen.of(names.sorted())
+      (:refused, _) => lineup
+    }
     :check(check) => match judge_check(lineup, check.players) {
-      :allowed => copy check.players
-      :refused => copy lineup
+      :allowed => check.players
+      :refused => lineup
     }
   }
 }
 
 // Both teams' players on the floor. The names are sorted, so that the same players compare equal
 // however they came on.
-pub type Lineups { pub readonly home: List<Text>, pub readonly away: List<Text> }
+pub type Lineups { pub readonly home: Lineup, pub readonly away: Lineup }
 
 // Both teams have as many names, sorted, and none twice.
 pub spec fn Lineups.is_legal(self) -> Bool {
@@ -93,7 +99,7 @@ pub fn Lineups.new(home: [Text], away: [Text]) -> Lineups {
   claim if is_distinct(home) and is_distinct(away) and home.size == away.size { result.is_legal() }
   claim is_permutation(result.home, home) and is_permutation(result.away, away)
 
-  Lineups { home: home.sorted(), away: away.sorted() }
+  Lineups { home: Frozen.of(home.sorted()), away: Frozen.of(away.sorted()) }
 }
 
 pub fn Lineups.names(self, team: Team) -> read List<Text> {
@@ -126,8 +132,8 @@ pub fn Lineups.after(self, move: Move) -> Lineups {
   claim if @is_legal() { result.is_legal() }
 
   match move.team() {
-    :home => Lineups(lineup_after(@home, move), @away)
-    :away => Lineups(@home, lineup_after(@away, move))
+    :home => Lineups { home: lineup_after(@home, move), away: @away }
+    :away => Lineups { home: @home, away: lineup_after(@away, move) }
   }
 }
 

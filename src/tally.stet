@@ -1,6 +1,6 @@
 // The box score: what each player scored, and how their team did while they played (R12).
 import ./game { Event, FloorCheck, Move, Score, Shot, Substitution, Team }
-import ./lineup { Verdict, is_distinct }
+import ./lineup { Lineup, Verdict, is_distinct }
 import ./rules
 
 // An event of either feed.
@@ -52,7 +52,7 @@ pub spec fn follows_rules(
 
 // One team, partway through the game. So that a shot needn't visit everyone on the floor, a player
 // is charged the team's lead on coming in, and credited its lead on going out.
-type Side { floor: List<Text>, players: Players = Map() }
+type Side { floor: Lineup, players: Players = Map() }
 
 spec fn Side.lists(self, name: Text) -> Bool { @players.has(name) or @floor.has(name) }
 
@@ -117,7 +117,7 @@ fn Side.substitute(edit self, sub: Substitution, lead: Int) -> Verdict {
 
   (verdict, floor) = lineup.substitute(@floor, sub.leaving, sub.entering)
   if verdict is :allowed {
-    @floor = floor
+    @floor = Frozen.of(floor)
     @credit(sub.leaving, lead)
     @credit(sub.entering, -lead)
   }
@@ -214,7 +214,8 @@ pub fn tally(home_starters: [Text], away_starters: [Text], game: [Happening]) ->
   claim if is_distinct(home_starters) { follows_rules(result.home, home_starters, :home, game) }
   claim if is_distinct(away_starters) { follows_rules(result.away, away_starters, :away, game) }
 
-  var home = Side { floor: copy home_starters }, away = Side { floor: copy away_starters }
+  var home = Side { floor: Frozen.of(copy home_starters) }
+  var away = Side { floor: Frozen.of(copy away_starters) }
   var score = Score {}, skipped = List<Text>()
   for at, happening in game {
     invariant score.home == total_points(home.players) and score.away == total_points(away.players)
