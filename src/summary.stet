@@ -6,46 +6,57 @@ import ./feeds { Feed }
 import ./game { Event, Team }
 import ./health { State }
 import ./minutes { Units }
+import ./pages
 import ./run { Run }
 import ./tally { Figures, Players }
+
+// Enough to be worth a thread's while, and few enough that a page's names stay in its cache.
+const players_per_page = 16_384
+const changes_per_part = 1000
 
 // Returns the summary in parts, to be written in order.
 //
 // A book of 100,000 floor checks can name half a million players, and make 90 MB of lines. To meet
 // P6 with that, the parts are worked out side by side, and aren't copied into one text.
 pub fn parts(run: Run, reports_minutes: Bool) -> List<Text> {
-  length = run.joiner.game_length()
-  (box, (changed, units)) = parallel.both_complete(
+  (box, (changed, (units, units_text))) = parallel.both_complete(
     () => run.joiner.book.box_score(),
     () => parallel.both_complete(
-      () => changed_lines(run.joiner.book),
-      () => parallel.map(Team.all, team => if reports_minutes {
-        minutes.units(run.joiner.book, team, length)
-      } else {
-        Map()
-      }),
+      () => changed_parts(run.joiner.book),
+      () => {
+        found = if reports_minutes { units_by_team(run) } else { Team.all.map(_ => Units()) }
+        lines = parallel.map(Team.all, team => unit_lines(team, found[Int(team)]))
+        (found, lines)
+      },
     ),
   )
 
-  (home, away) = parallel.both_complete(
-    () => team_lines(:home, box.home, units[Int(Team.home)], reports_minutes),
-    () => team_lines(:away, box.away, units[Int(Team.away)], reports_minutes),
-  )
-
-  [
+  var all: List<Text> = [
     held_lines(:shot, run.joiner.waiting_shots.events),
     held_lines(:sub, run.joiner.waiting_subs.events),
     box.skipped.map(id => "SKIPPED {id}\n").join(""),
-    changed,
-    take home.players,
-    take away.players,
-    take home.times,
-    take away.times,
-    take home.units,
-    take away.units,
-    "FINAL {box.score}\n",
-    feed_lines(run),
   ]
+
+  all.append(changed)
+  var time_parts = List<Text>()
+  for team in Team.all {
+    players = if team is :home { box.home } else { box.away }
+    for page in take roster(team, players, units[Int(team)], reports_minutes) {
+      RosterLines { figures, times } = take page
+      all.push(figures)
+      time_parts.push(times)
+    }
+  }
+
+  all.append(time_parts)
+  all.append(units_text)
+  all.push("FINAL {box.score}\n{feed_lines(run)}")
+  all
+}
+
+fn units_by_team(run: Run) -> List<Units> {
+  length = run.joiner.game_length()
+  parallel.map(Team.all, team => minutes.units(run.joiner.book, team, length))
 }
 
 // Events wait in game order, but are listed by time and ID, whatever their kinds and turns.
@@ -54,47 +65,50 @@ fn held_lines<Play>(feed: Feed, waiting: [Event<Play>]) -> Text {
   listed.map(((_, id)) => "HELD {feed.name} {id}\n").join("")
 }
 
-fn changed_lines(book: Book) -> Text {
+fn changed_parts(book: Book) -> List<Text> {
   proved require book.is_right()
 
-  var lines = ""
-  for each in corrections.find(book) {
-    lines.add("CHANGED {each.place.id} {each.place.time} {each.team.letter} ")
-    lines.add("{each.left().join(",")} {each.came_on().join(",")}\n")
-  }
+  corrections.find(book).chunks(changes_per_part).map(changes => {
+    var lines = ""
+    for each in changes {
+      lines.add("CHANGED {each.place.id} {each.place.time} {each.team.letter} ")
+      lines.add("{each.left().join(",")} {each.came_on().join(",")}\n")
+    }
 
-  lines
+    lines
+  })
 }
 
-data TeamLines { players: Text = "", times: Text = "", units: Text = "" }
-
-fn team_lines(team: Team, players: Players, units: Units, reports_minutes: Bool) -> TeamLines {
-  var lines = TeamLines {}
-  listed = roster(players, units)
-  add_players(edit lines.players, team, listed)
-  if reports_minutes {
-    add_times(edit lines.times, team, listed)
-    add_units(edit lines.units, team, units)
-  }
-
-  lines
-}
-
+data RosterLines { figures: Text = "", times: Text = "" }
 data Player { name: Str, figures: Figures, seconds: Int }
 
-// The players by name. Their times are looked up before the sort, which is much faster on a large
-// book, since both maps have them in about the order that they came on.
-fn roster(players: Players, units: Units) -> List<Player> {
-  from players
+// The lines of a team's players by name, a page at a time.
+fn roster(team: Team, players: Players, units: Units, reports_minutes: Bool) -> List<RosterLines> {
+  (seconds, divided) = parallel.both_complete(
+    () => seconds_by_position(players, units),
+    () => pages.divide(players, players_per_page),
+  )
 
+  parallel.map(divided, page => {
+    var listed = page.map(at => Player {
+      name: players.key_at(at),
+      figures: players.value_at(at),
+      seconds: seconds[at],
+    })
+
+    listed.sort_by(player => player.name)
+    var lines = RosterLines {}
+    add_players(edit lines.figures, team, listed)
+    if reports_minutes { add_times(edit lines.times, team, listed) }
+    lines
+  })
+}
+
+// Looking the times up in this order is much faster on a large book than by name, since both maps
+// have the players in about the order that they came on.
+fn seconds_by_position(players: Players, units: Units) -> List<Int> {
   times = minutes.player_times(units)
-  var listed = List<Player>()
-  for name, figures in players {
-    listed.push(Player { name, figures, seconds: times.get(name) else 0 })
-  }
-
-  listed.sort_by(player => player.name)
-  listed
+  parallel.filled_by(players.size, at => times.get(players.key_at(at)) else 0)
 }
 
 fn add_players(edit lines: Text, team: Team, players: [Player]) {
@@ -111,13 +125,16 @@ fn add_times(edit lines: Text, team: Team, players: [Player]) {
   }
 }
 
-fn add_units(edit lines: Text, team: Team, units: Units) {
+fn unit_lines(team: Team, units: Units) -> Text {
+  var lines = ""
   var listed = units.map((names, unit) => (names.join(","), unit))
   listed.sort_by(((names, unit)) => (-unit.played, names[..]))
   for (names, unit) in listed {
     played = played_text(unit.played)
     lines.add("UNIT {team.letter} {names} {played} {unit.points_for} {unit.points_against}\n")
   }
+
+  lines
 }
 
 fn played_text(seconds: Int) -> Text { "{seconds / 60}:{(seconds % 60).zero_pad(2)}" }

@@ -36,6 +36,11 @@ done
 [ "$delay" -le 500 ] || { echo "the exit came $delay ms after the run's end"; exit 1; }
 [ "$(cat code)" = 0 ]
 
+# The players' lines are made in pages, and have to be by name all the same.
+for start in 'PLAYER H' 'PLAYER A' 'TIME H' 'TIME A'; do
+  grep "^$start " out | cut -d ' ' -f 3 | LC_ALL=C sort --check --unique
+done
+
 awk '
   function seconds(played, parts) { split(played, parts, ":"); return parts[1] * 60 + parts[2] }
   { count[$1]++ }
