@@ -40,17 +40,36 @@ pub WithSignals is Outside {
   }
 }
 
+type Job = watch_signals
+
+locked port Helper = cores.Crew<Job>
+
 // Catches signals from now until `work` ends the program.
 //
 // They're watched from another thread. On this one, a long message or summary would keep a signal
-// waiting, so that an echo could pass for a later signal, or a later one for an echo.
+// waiting, so that an echo could pass for a later signal, or a later one for an echo. A thread of
+// `cores.each` would take a core from the summary's parallel loops, but a crew's doesn't.
 pub fn catch_during(work: concurrent fn() -> never) -> never {
-  sockets.receive_signals([:int, :term, :hup], signals => cores.each(2, core => {
-    if core == 0 { work() }
-    if wait_for_second(signals) is some(signal) { quit_by(signal) }
-  }))
+  with Helper = cores.Crew<Job>.new(max_threads: 1) {
+    sockets.receive_signals(
+      [:int, :term, :hup],
+      signals => cores.with_threads(
+        Helper,
+        () => {
+          // If the system refuses a thread, a task will have to do.
+          has_thread = Helper.start(:watch_signals)
+          _ = tasks.all(() => if not has_thread { watch(signals) }, () => { work() })
+        },
+        _ => watch(signals),
+      ),
+    )
+  }
 
   panic("the work ends the program")
+}
+
+fn watch(signals: SignalQueue) {
+  if wait_for_second(signals) is some(signal) { quit_by(signal) }
 }
 
 // Passes on the first signal, and returns the next one that isn't its echo.
