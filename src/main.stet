@@ -31,9 +31,10 @@ fn play(take given: Scenario) -> never {
   proved require given.starters.is_legal()
 
   Scenario { starters, capacity, policy, reports_minutes, order, script } = take given
+  new_run = Run(Joiner(starters, capacity, order), policy)
   with Cues = script, FirstSignal = Flag(), Outside = Playback {} {
     signals.catch_during(() => {
-      var run = Run(Joiner(starters, capacity, order), policy)
+      var run = copy new_run  // This closure can't edit what it captures.
       code = print_run(edit run, reports_minutes) catch e {
         io.report(6, "courtside: cannot write {e}")
       }
