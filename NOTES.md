@@ -18,8 +18,8 @@
 5. A full buffer pauses its feed and drops nothing, so the speed of the feeds never changes the
    summary (P5).
 6. A silent feed never holds up another, and when the run ends I get my summary at once, if the book
-   has up to 100,000 events and I'm reading the output (P6). No call outlives the run, even if
-   nobody is reading the log (R11).
+   has up to 100,000 events (25,000 on one core) and I'm reading the output, however many steps are
+   left (P6). No call outlives the run, even if nobody is reading the log (R11).
 7. The summary tells the same game as the log: if I add up the rows, I get its score and each
    player's figures (R8, R12).
 8. Full buffers never leave a run with no feed to call (R7).

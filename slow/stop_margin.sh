@@ -9,7 +9,7 @@ now_ms() { echo $(($(date +%s%N) / 1000000)); }
 
 # Prints the milliseconds from the stop to the exit. The first line marks the run's start.
 time_exit() {
-  "$PROGRAM" game 2> err | {
+  $launcher "$PROGRAM" game 2> err | {
     read -r _
     now_ms > start_ms
     cat > /dev/null
@@ -20,17 +20,17 @@ time_exit() {
 
 # The book's events take their kinds in turn from the first argument, and all their players are new
 # and have the longest names. After them, the sub feed is `silent`, or keeps `correcting` an early
-# away check, which can change every lineup and row.
+# away check, which can change every lineup and row. A third argument scatters their times.
 write_game() {
-  awk -v kinds="$1" -v then="$2" '
+  awk -v kinds="$1" -v then="$2" -v stride="${3:-1}" -v size=$((size - 2)) '
     function name(n) { return sprintf(" p%031d", n * 104729 % 1000003) }
     function five(n) { return name(n) name(n + 1) name(n + 2) name(n + 3) name(n + 4) }
     BEGIN {
       print "starters H" five(0) "\nstarters A" five(0)
       print "report minutes\nstop 1500\ntimeout 9000\nshot 0 put s 1 H a 2"
       count = split(kinds, kind)
-      for (i = 1; i <= 99998; i++) {
-        event = sprintf("e%031d %d", i, 1 + int(i * 35999 / 99998))
+      for (i = 1; i <= size; i++) {
+        event = sprintf("e%031d %d", i, 1 + int((i - 1) * stride % size * 36000 / size))
         next_kind = kind[1 + i % count]
         if (next_kind == "check") print "sub 0 floor " event " H" five(5 * i)
         if (next_kind == "away_check") print "sub 0 floor " event " A" five(5 * i)
@@ -49,12 +49,18 @@ expect_margin() {
   sort -n unsorted > delays
   usual=$(sed -n 8p delays)
   worst=$(tail -n 1 delays)
-  echo "$*: usually $usual ms, and at worst $worst ms"
+  echo "$launcher, $size events, $*: usually $usual ms, and at worst $worst ms"
   [ "$usual" -le 300 ] && [ "$worst" -le 500 ] || touch failed
 }
 
-expect_margin check silent
-for kinds in check swap refused shot 'check shot' 'check away_check'; do
-  expect_margin "$kinds" correcting
-done
+expect_margins() {
+  size=$1
+  launcher=$2
+  expect_margin check silent
+  expect_margin 'check away_check' silent 7919
+  for kinds in check swap refused shot 'check shot'; do expect_margin "$kinds" correcting; done
+}
+
+expect_margins 100000 env
+expect_margins 25000 'taskset -c 0'
 [ ! -e failed ]
