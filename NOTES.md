@@ -1,12 +1,7 @@
 # Notes
 
 ## Open questions about the spec
-1. With `order sent`, should a correction to an event that is still waiting for the clock keep its
-   turn? The ticket grants that only to an event "in the book", which would send this one to the
-   back. But whether an event still waits depends on the feeds' speed and on `buffer`, so the same
-   steps could then give different summaries, against rule 5 below. So it keeps its turn too (R15),
-   and only a `void` moves an event back. For example, take `put u1 30 H a b`, `put u2 30 H b c` and
-   then u1 again: by the ticket's letter, u2 would be skipped just when the clock is slow.
+None.
 
 ## Rules that must always hold
 1. No event is lost while it waits for the clock, and none is shown before the clock reaches it (P1).
@@ -42,7 +37,6 @@
 - Steps that are never used, and the MS of a `silence`, are checked like any others.
 - The run starts, and `stop` counts from, when the whole file has been checked.
 - A step whose MS is 0 answers at once, and so never times out.
-- A message that's lost to a timeout takes no turn, and a lost `void` frees none.
 - A second signal ends the program by that signal, so a shell reports 130, 143 or 129. It prints no
   message, and the output may stop in the middle of a line.
 - Under `nohup`, SIGHUP stays ignored. SIGINT stops a run even if a script started it with `&`.

@@ -64,6 +64,13 @@ they go in the order that their feed sent them:
 Here s9 is the first free throw, since a correction keeps its turn, whether its event is in the book
 or still waits for the clock. To move an event to the back of its second, `void` it and resend it.
 
+Beware that a message lost to a timeout takes no turn. If it's sent again, it goes behind all that
+came meanwhile, so a substitution that needed it may be `SKIPPED`. Only the count of failures in the
+`FEED` line shows the loss. To mend the order, `void` and resend the events that should follow it.
+
+Ctrl-C, SIGTERM or SIGHUP stops a run as the setting `stop` does, with the whole summary and exit 3.
+If nobody is reading the output, a second signal, over 200 ms after the first, ends the program.
+
 ## What's proved
 The proofs cover what happens to a message once the joiner has it, up to the rows and the figures.
 Reading the file, passing on its settings and messages, and writing the answers as text are only
@@ -130,7 +137,12 @@ such a message, and that floor checks and substitutions are marked as what they 
   This covers the order of the lines, and of the names in a `CHANGED` line.
 - **P6,** deadlines, retries and pauses are tested on a simulated clock, and a stop on the real one.
   Generated runs check that the last call ends just when the run does, however slow the output. A
-  script times the exit after 100,000 events with minutes, and takes the best of three runs.
+  script times the exit after 100,000 events with minutes, and takes the best of three runs. Another
+  times each way that a run can end with 16 million steps left. slow/stop_margin.sh, which the gate
+  doesn't run, times every stop on each kind of full book, and on one core at its limit.
+- **Signals (R16).** Generated runs that are sent signals have to print what the model gives for a
+  stop at that time, and the 200 ms are tested on a simulated clock. A script sends real signals
+  before, during and after a run whose output isn't being read.
 - **The file's format,** the exits 2, 4, 5 and 6, and the spec's and tickets' examples have tests.
 
 ## Speed
@@ -150,12 +162,13 @@ Each real wait runs about 0.2 ms over, so 2,000 steps of 1 ms take about 2.4 s.
 
 ## The code
 `main` reads the `scenario`, whose script only `playback` may look into. That provides the port
-`Outside` in `feeds`, where real devices would go. `readers` makes the calls and the writes, and
-`run` and `health` decide when to call. `joiner` has `ordering` give each event its turn, and takes
-it through a `buffer` into the `book`, which keeps a `timeline` for each feed. `log` words the rows
-that changed. `summary` prints the `tally`, the `corrections` that floor checks made, and the
-`minutes`. In the code, a move is a substitution or a floor check. A `Turn` in `run` and `readers`
-is a feed's turn to be called, and has nothing to do with an event's.
+`Outside` in `feeds`, where real devices would go, and `signals` adds the operator's signals to it.
+`readers` makes the calls and the writes, and `run` and `health` decide when to call. `joiner` has
+`ordering` give each event its turn, and takes it through a `buffer` into the `book`, which keeps a
+`timeline` for each feed. `log` words the rows that changed. `summary` prints the `tally`, in
+`pages` of players, the `corrections` that floor checks made, and the `minutes`. In the code, a move
+is a substitution or a floor check. A `Turn` in `run` and `readers` is a feed's turn to be called,
+and has nothing to do with an event's.
 
 `rules` has R8, R12 and R13 in the spec's words, for the claims, and src/proofs/ has the lemmas. The
 tests' models are model.tests and run_model.tests, and games.tests generates their input.

@@ -995,6 +995,80 @@ test "P5: a correction keeps its turn whether or not its event still waits" with
   )
 }
 
+test "a correction to a waiting substitution keeps its turn" with scenarios {
+  expect_run(
+    file: """
+      starters H a
+      starters A x
+      order sent
+      clock 800 tick 50
+      sub 400 put u1 10 H a b
+      sub 0 put u2 10 H b c
+      sub 0 put u1 10 H a b
+      """,
+    output: """
+      PLAYER H a 0 0
+      PLAYER H b 0 0
+      PLAYER H c 0 0
+      PLAYER A x 0 0
+      FINAL 0-0
+      FEED clock ended 0
+      FEED shot ended 0
+      FEED sub ended 0
+      """,
+  )
+}
+
+test "a message that's lost to a timeout takes no turn" with scenarios {
+  expect_run(
+    file: """
+      starters H a
+      starters A x
+      order sent
+      timeout 300
+      sub 600 put u1 30 H a b
+      sub 0 put u2 30 H b c
+      sub 0 put u1 30 H a b
+      """,
+    output: """
+      SKIPPED u2
+      PLAYER H a 0 0
+      PLAYER H b 0 0
+      PLAYER A x 0 0
+      FINAL 0-0
+      FEED clock ended 0
+      FEED shot ended 0
+      FEED sub ended 1
+      """,
+  )
+}
+
+test "voiding and resending mends the order after a timeout" with scenarios {
+  expect_run(
+    file: """
+      starters H a
+      starters A x
+      order sent
+      timeout 300
+      sub 600 put u1 30 H a b
+      sub 0 put u2 30 H b c
+      sub 0 put u1 30 H a b
+      sub 0 void u2
+      sub 0 put u2 30 H b c
+      """,
+    output: """
+      PLAYER H a 0 0
+      PLAYER H b 0 0
+      PLAYER H c 0 0
+      PLAYER A x 0 0
+      FINAL 0-0
+      FEED clock ended 0
+      FEED shot ended 0
+      FEED sub ended 1
+      """,
+  )
+}
+
 // The whole output, the exit code and the message are what the model of a run gives.
 fn expect_modeled_outcome(plan: Plan, outcome: CommandResult) {
   expect plan.endings().has(Ending { output: outcome.stdout, exit_code: outcome.exit_code })
