@@ -68,7 +68,8 @@ fn held_lines<Play>(feed: Feed, waiting: [Event<Play>]) -> Text {
 fn changed_parts(book: Book) -> List<Text> {
   proved require book.is_right()
 
-  corrections.find(book).chunks(changes_per_part).map(changes => {
+  found = corrections.find(book)
+  parallel.map(found.chunks(changes_per_part).list(), changes => {
     var lines = ""
     for each in changes {
       lines.add("CHANGED {each.place.id} {each.place.time} {each.team.letter} ")
