@@ -31,6 +31,11 @@ pub fn parts(run: Run, reports_minutes: Bool) -> List<Text> {
     ),
   )
 
+  rosters = parallel.map(Team.all, team => {
+    players = if team is :home { box.home } else { box.away }
+    roster(team, players, units[Int(team)], reports_minutes)
+  })
+
   var all: List<Text> = [
     held_lines(:shot, run.joiner.waiting_shots.events),
     held_lines(:sub, run.joiner.waiting_subs.events),
@@ -39,9 +44,8 @@ pub fn parts(run: Run, reports_minutes: Bool) -> List<Text> {
 
   all.append(changed)
   var time_parts = List<Text>()
-  for team in Team.all {
-    players = if team is :home { box.home } else { box.away }
-    for page in take roster(team, players, units[Int(team)], reports_minutes) {
+  for team_pages in take rosters {
+    for page in take team_pages {
       RosterLines { figures, times } = take page
       all.push(figures)
       time_parts.push(times)
