@@ -1,7 +1,9 @@
 # Notes
 
 ## Open questions about the spec
-None.
+1. Should P6's limit of 100,000 events be lower on a loaded machine, or on two cores? The ticket
+   allows a lower limit only for one core, so it stands. But a full book of floor checks, each with
+   five new long names, can still pass 500 ms there. README.md's "Speed" has the figures.
 
 ## Rules that must always hold
 1. No event is lost while it waits for the clock, and none is shown before the clock reaches it (P1).

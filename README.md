@@ -147,16 +147,27 @@ such a message, and that floor checks and substitutions are marked as what they 
 
 ## Speed
 A message costs about as much as the stretch of the game that it changes, and a million shots in
-order take 3 to 5 s and about 570 MB, or 640 MB with `order sent`. The slowest case is substitutions
-that arrive in reverse game order, each changing the lineup at all the later ones: 500 take 0.1 s,
-5,000 take 9 s and 20,000 nearly 3 minutes.
+order take 3 to 5 s and about 710 MB, or 780 MB with `order sent`. The slowest case is substitutions
+that arrive in reverse game order, each changing the lineup at all the later ones: 5,000 take over
+2 s, and the time grows with the square of their number.
 
-The summary walks the whole book, so P6's 500 ms is promised up to 100,000 events. The slowest such
-book that was found is all floor checks in no order, each with five new players of the longest
-names, which makes 90 MB of summary with minutes. The exit then came about 0.3 s after the run's end
-on two or four cores, and just about 0.5 s after it on one. With 100,000 shots it takes under 0.1 s.
-A stop also waits for the message in hand, which adds up to 0.2 s if it changes every lineup of such
-a book, and about 1 s if it revises a million rows.
+The summary walks the whole book, so P6's 500 ms is promised up to 100,000 events, or **25,000 on
+one core**. The slowest books that were found are all floor checks, each with five new players of
+the longest names. At 100,000 that makes 90 MB of summary with minutes. These are the usual times
+from the stop to the exit, on a virtual machine whose speed varied with its host's load:
+
+| Floor checks | Four cores | Two cores | One core, with 25,000 |
+|-|-|-|-|
+| in game order | 0.15 to 0.45 s | 0.2 to 0.45 s | up to 0.2 s |
+| in no order, for both teams | 0.2 to 0.55 s | 0.3 to 0.6 s | up to 0.3 s |
+
+The low figures are from quiet spells, so a heavily loaded machine can still miss P6 on such a book.
+With 100,000 shots the exit takes about 0.1 s at most. A stop also waits for the message in hand,
+which adds about 1 s if it revises a million rows.
+
+Unused steps cost the exit only the time that the system takes to reclaim their memory. For 8
+million floor checks (3.4 GB) that's about 25 ms, or up to 0.25 s where Linux has no transparent
+huge pages.
 
 Each real wait runs about 0.2 ms over, so 2,000 steps of 1 ms take about 2.4 s.
 
