@@ -172,8 +172,8 @@ huge pages.
 Each real wait runs about 0.2 ms over, so 2,000 steps of 1 ms take about 2.4 s.
 
 ## The code
-`main` reads the `scenario`, whose script only `playback` may look into. That provides the port
-`Outside` in `feeds`, where real devices would go, and `signals` adds the operator's signals to it.
+`main` reads the `scenario`, whose script only `playback` may look into. That provides the ports
+`Feeds` and `Operator`, where real devices would go, and `signals` adds the operator's signals.
 `readers` makes the calls and the writes, and `run` and `health` decide when to call. `joiner` has
 `ordering` give each event its turn, and takes it through a `buffer` into the `book`, which keeps a
 `timeline` for each feed. `log` words the rows that changed. `summary` prints the `tally`, in

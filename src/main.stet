@@ -3,7 +3,7 @@
 // Joins a game's clock, shot and substitution feeds into one log, and then prints a summary.
 import io
 import tasks
-import ./feeds { Feed, Outside }
+import ./feeds { Feed, Feeds, Operator }
 import ./joiner { Joiner }
 import ./playback { Cues, Playback }
 import ./readers
@@ -32,7 +32,7 @@ fn play(take given: Scenario) -> never {
 
   Scenario { starters, capacity, policy, reports_minutes, order, script } = take given
   new_run = Run(Joiner(starters, capacity, order), policy)
-  with Cues = script, FirstSignal = Flag(), Outside = Playback {} {
+  with Cues = script, FirstSignal = Flag(), Feeds, Operator = Playback {} {
     signals.catch_during(() => {
       var run = copy new_run  // This closure can't edit what it captures.
       code = print_run(edit run, reports_minutes) catch e {
@@ -51,7 +51,7 @@ fn exit(_run: Run, code: u8) -> never { tasks.quit(code) }
 // Returns the exit code.
 fn print_run(edit run: Run, reports_minutes: Bool) -> u8 {
   // Unlike a print, `write_stdout` lets the calls under way go on while nobody reads the output.
-  with Outside = WithSignals {} { readers.follow(edit run, lines => io.write_stdout(lines)) }
+  with Operator = WithSignals {} { readers.follow(edit run, lines => io.write_stdout(lines)) }
   for part in summary.parts(run, reports_minutes) { io.write_stdout(part) }
   report_ending(run)
 }

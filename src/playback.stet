@@ -1,7 +1,7 @@
 // Plays the outside from a scenario's steps. No other module can look into a Script, so none can
 // see a delay or an outcome ahead.
 import tasks
-import ./feeds { Feed, Message, Outside }
+import ./feeds { Feed, Feeds, Message, Operator }
 
 pub type Outcome = message(Message) | failure | silence
 pub data Step { delay: Duration, outcome: Outcome }
@@ -28,8 +28,8 @@ pub locked port Cues = Script { next_step, stop_time }
 
 pub data Playback {}
 
-pub Playback is Outside {
-  fn read(self, feed: Feed) -> Outside.read {
+pub Playback is Feeds {
+  fn read(self, feed: Feed) -> Feeds.read {
     Step { delay, outcome } = Cues.next_step(feed)
     wait = if outcome is :silence { forever } else { delay }
 
@@ -41,8 +41,10 @@ pub Playback is Outside {
       :silence => panic("only a cancel ends a silence")
     }
   }
+}
 
-  fn wait_for_stop(self) -> Outside.wait_for_stop {
+pub Playback is Operator {
+  fn wait_for_stop(self) -> Operator.wait_for_stop {
     if tasks.sleep(Cues.stop_time()) is :woke { :stop } else { :canceled }
   }
 }

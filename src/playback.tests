@@ -13,12 +13,12 @@ test "each call uses up its feed's next step, and then gives end at once" {
     Step { delay: 200ms, outcome: :failure },
   ])
 
-  with Cues = script, Outside = Playback {} {
+  with Cues = script, Feeds, Operator = Playback {} {
     start = Clock.monotonic()
-    expect Outside.read(:shot) == :message(:end)
-    expect Outside.read(:clock) == :message(:tick(5)) and Clock.monotonic() - start == 300ms
-    expect Outside.read(:clock) == :failed and Clock.monotonic() - start == 500ms
-    expect Outside.read(:clock) == :message(:end) and Clock.monotonic() - start == 500ms
+    expect Feeds.read(:shot) == :message(:end)
+    expect Feeds.read(:clock) == :message(:tick(5)) and Clock.monotonic() - start == 300ms
+    expect Feeds.read(:clock) == :failed and Clock.monotonic() - start == 500ms
+    expect Feeds.read(:clock) == :message(:end) and Clock.monotonic() - start == 500ms
   }
 }
 
@@ -29,23 +29,23 @@ test "a call that's given up on loses its step" {
     Step { delay: 0ms, outcome: :message(:tick(2)) },
   ])
 
-  with Cues = script, Outside = Playback {} {
-    expect tasks.limit_waits(1h, () => Outside.read(:clock)) == :timed_out
-    expect tasks.limit_waits(1h, () => Outside.read(:clock)) == :timed_out
-    expect tasks.limit_waits(1h, () => Outside.read(:clock)) == :message(:tick(2))
+  with Cues = script, Feeds, Operator = Playback {} {
+    expect tasks.limit_waits(1h, () => Feeds.read(:clock)) == :timed_out
+    expect tasks.limit_waits(1h, () => Feeds.read(:clock)) == :timed_out
+    expect tasks.limit_waits(1h, () => Feeds.read(:clock)) == :message(:tick(2))
   }
 }
 
 test "the operator stops the run only if the script says so" {
   sim.set_max_delay(0ms)
-  with Cues = Script(), Outside = Playback {} {
-    expect tasks.limit_waits(48h, () => Outside.wait_for_stop()) == :timed_out
+  with Cues = Script(), Feeds, Operator = Playback {} {
+    expect tasks.limit_waits(48h, () => Operator.wait_for_stop()) == :timed_out
   }
 
   var script = Script()
   script.stop_after(400ms)
-  with Cues = script, Outside = Playback {} {
+  with Cues = script, Feeds, Operator = Playback {} {
     start = Clock.monotonic()
-    expect Outside.wait_for_stop() == :stop and Clock.monotonic() - start == 400ms
+    expect Operator.wait_for_stop() == :stop and Clock.monotonic() - start == 400ms
   }
 }

@@ -2,7 +2,7 @@
 import random
 import sim
 import tasks
-import ./feeds { Outside }
+import ./feeds { Feeds, Operator }
 import ./games { Game }
 import ./joiner { Joiner }
 import ./model { Model }
@@ -46,7 +46,7 @@ fn play(file: Str) -> (Run, Text) { play_with(file, write_time: each(0s, 250ms))
 fn play_with(file: Str, write_time: Duration) -> (Run, Text) {
   given = scenario.parse(file)
   var run = Run(Joiner(given.starters, given.capacity, given.order), given.policy)
-  with Cues = copy given.script, Outside = Playback {}, Written = Transcript {} {
+  with Cues = copy given.script, Feeds, Operator = Playback {}, Written = Transcript {} {
     readers.follow(edit run, lines => {
       if write_time > 0s { expect tasks.sleep(write_time) is :woke }
       Written.add(lines)

@@ -3,7 +3,7 @@
 // One more task writes the log, so that the run can end while a write is waiting.
 import queue
 import tasks
-import ./feeds { Feed, Outside }
+import ./feeds { Feed, Feeds, Operator }
 import ./run { News, Run, Turn }
 
 type Notice = news(News) | lines_written
@@ -86,7 +86,7 @@ fn make_calls(timeout: Duration) {
 fn read_feed(feed: Feed, timeout: Duration) {
   while turn_given.wait_for_item(() => Turns.next(feed)) is :ok(pause) {
     if pause > 0s and tasks.sleep(pause) is not :woke { return }
-    answer = tasks.limit_waits(timeout, () => Outside.read(feed))
+    answer = tasks.limit_waits(timeout, () => Feeds.read(feed))
     if tasks.is_canceled() { return }  // The run is over, so this isn't a failure (R11).
 
     news: News = match take answer {
@@ -99,5 +99,5 @@ fn read_feed(feed: Feed, timeout: Duration) {
 }
 
 fn watch_operator() {
-  if Outside.wait_for_stop() is :stop { _ = queue.put(inbox, :news(:stop)) }
+  if Operator.wait_for_stop() is :stop { _ = queue.put(inbox, :news(:stop)) }
 }

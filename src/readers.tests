@@ -52,10 +52,10 @@ fn CallBook.expect_end_with_run(self, retries: Int) {
 
 type Watcher {}
 
-Watcher is Outside {
-  fn read(self, feed: Feed) -> Outside.read {
+Watcher is Feeds {
+  fn read(self, feed: Feed) -> Feeds.read {
     Calls.begin(feed.name)
-    answer = Outside.read(feed)
+    answer = Feeds.read(feed)
     Calls.end(feed.name, match answer {
       :message(:end) => :end
       :message(_) => :message
@@ -65,10 +65,12 @@ Watcher is Outside {
 
     answer
   }
+}
 
-  fn wait_for_stop(self) -> Outside.wait_for_stop {
+Watcher is Operator {
+  fn wait_for_stop(self) -> Operator.wait_for_stop {
     Calls.begin("operator")
-    answer = Outside.wait_for_stop()
+    answer = Operator.wait_for_stop()
     Calls.end("operator", if answer is :stop { :stop } else { :canceled })
     answer
   }
@@ -86,8 +88,8 @@ fn watch(file: Str, write_time: Duration) -> Timings {
   given = scenario.parse(file)
   var run = Run(Joiner(given.starters, given.capacity, given.order), given.policy)
   start = Clock.monotonic()
-  with Calls = CallBook { start }, Cues = copy given.script, Outside = Playback {} {
-    with Outside = Watcher {} { follow(edit run, _ => _ = tasks.sleep(write_time)) }
+  with Calls = CallBook { start }, Cues = copy given.script, Feeds, Operator = Playback {} {
+    with Feeds, Operator = Watcher {} { follow(edit run, _ => _ = tasks.sleep(write_time)) }
     Calls.expect_end_with_run(given.policy.retries)
     Timings {
       clock: Calls.spans("clock"),

@@ -4,7 +4,7 @@ import exec { Exec }
 import sockets { SignalQueue }
 import tasks
 import unix { SignalKind }
-import ./feeds { Feed, Outside }
+import ./feeds { Operator }
 
 // Signals that come this soon after the first count as the same one.
 const echo_time = 200ms
@@ -24,15 +24,13 @@ fn Flag.raise(edit self) {
 
 fn Flag.is_raised(self) -> Bool { @has_come }
 
-// The outside that was provided before it, except that the first signal is a stop too.
+// The operator that was provided before it, except that the first signal is a stop too.
 pub data WithSignals {}
 
-pub WithSignals is Outside {
-  fn read(self, feed: Feed) -> Outside.read { Outside.read(feed) }
-
-  fn wait_for_stop(self) -> Outside.wait_for_stop {
+pub WithSignals is Operator {
+  fn wait_for_stop(self) -> Operator.wait_for_stop {
     (answer, is_signaled) = tasks.race(
-      () => Outside.wait_for_stop(),
+      () => Operator.wait_for_stop(),
       () => signal_came.wait_until(() => FirstSignal.is_raised()),
     )
 
