@@ -4,21 +4,9 @@ import sim
 import tasks
 import unix { SignalKind }
 import server/scenarios { CommandResult, HostProcess, run_command, start_command }
+import ./end_to_end/machine { expect_run, feed_down, on_machine, stopped }
 import ./games
 import ./run_model { Ending, Plan }
-
-fn on_machine(file: Str, scene: fn()) {
-  scenarios.run(main, autostart: false, files: [("g.txt", file.bytes), ("--help", "")], scene)
-}
-
-fn expect_run(file: Str, output: Str, exit_code: Int = 0, stderr: Str = "") {
-  on_machine(file, () => {
-    expect run_command("g.txt") == CommandResult { exit_code, stdout: "{output}\n", stderr }
-  })
-}
-
-const feed_down = "courtside: feed down\n"
-const stopped = "courtside: stopped\n"
 
 test "the clock releases both buffers together" with scenarios {
   expect_run(
@@ -1125,53 +1113,4 @@ test "R16: so it does in any order of the tasks" with scenarios {
   seed = u64(each(0..3))
   plan = games.wide(seed, 8).troubled_plan(seed, spread: 3)
   simulate(only: [], () => expect_signaled_run(plan, seed, beats: 3))
-}
-
-fn expect_refusal(arguments: Str, exit_code: Int, message: Str) {
-  outcome = run_command(arguments)
-  expect outcome.exit_code == exit_code and outcome.stdout == ""
-  expect outcome.stderr.contains(message)
-}
-
-test "a wrong command line or a bad file prints nothing" with scenarios {
-  on_machine("starters H a\nstarters A x\n# too many points\nshot 0 put s1 10 H a 4\n", () => {
-    expect_refusal("", 2, "usage")
-    expect_refusal("g.txt g.txt", 2, "usage")
-    expect_refusal("absent.txt", 4, "cannot read")
-    expect_refusal("g.txt", 5, "malformed line 4")
-    expect_refusal("--help", 5, "malformed starters")
-  })
-}
-
-test "a floor check's names are distinct, and minutes are asked for once" with scenarios {
-  (file, message) = each(
-    (
-      "starters H a b\nstarters A x y\nsub 0 floor f1 10 H a b c\nsub 0 floor f2 20 H c c\n",
-      "malformed line 4",
-    ),
-    (
-      "report minutes\nstarters H a\nstarters A x\nsub 0 floor f1 10 H b\nreport minutes\n",
-      "malformed line 5",
-    ),
-  )
-
-  on_machine(file, () => expect_refusal("g.txt", 5, message))
-}
-
-test "order takes only the word sent, and only once" with scenarios {
-  (file, message) = each(
-    ("starters H a\nstarters A x\norder id\n", "malformed line 3"),
-    ("order sent\nstarters H a\nstarters A x\norder sent\n", "malformed line 4"),
-  )
-
-  on_machine(file, () => expect_refusal("g.txt", 5, message))
-}
-
-test "output that can't be written ends the run at once" with scenarios {
-  on_machine("starters H a\nstarters A x\nshot 300 put s 1 H a 2\nsub 0 silence\n", () => {
-    process = start_command("g.txt")
-    process.close_output()
-    expect process.wait_for_exit(800ms) == 6
-    expect process.stderr().contains("cannot write")
-  })
 }

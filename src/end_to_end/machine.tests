@@ -1,0 +1,16 @@
+// Runs the real main on a simulated machine, for the other tests in this folder.
+import server/scenarios { CommandResult, run_command }
+import ../main
+
+pub const feed_down = "courtside: feed down\n"
+pub const stopped = "courtside: stopped\n"
+
+pub fn on_machine(file: Str, scene: fn()) {
+  scenarios.run(main.main, autostart: false, files: [("g.txt", file.bytes), ("--help", "")], scene)
+}
+
+pub fn expect_run(file: Str, output: Str, exit_code: Int = 0, stderr: Str = "") {
+  on_machine(file, () => {
+    expect run_command("g.txt") == CommandResult { exit_code, stdout: "{output}\n", stderr }
+  })
+}
