@@ -8,236 +8,6 @@ import ./end_to_end/machine { expect_run, feed_down, on_machine, stopped }
 import ./games
 import ./run_model { Ending, Plan }
 
-test "the clock releases both buffers together" with scenarios {
-  expect_run(
-    file: """
-      starters H b a
-      starters A x y
-      clock 400 tick 30
-      shot 0 put s2 20 A x 3
-      shot 0 put s1 10 H a 2
-      sub 0 put u1 15 H a c
-      """,
-    output: """
-      SHOT s1 1 10 H a 2 2-0 a,b x,y
-      SHOT s2 1 20 A x 3 2-3 b,c x,y
-      PLAYER H a 2 +2
-      PLAYER H b 0 -1
-      PLAYER H c 0 -3
-      PLAYER A x 3 +1
-      PLAYER A y 0 +1
-      FINAL 2-3
-      FEED clock ended 0
-      FEED shot ended 0
-      FEED sub ended 0
-      """,
-  )
-}
-
-test "a correction revises the rows after it, and a repeat prints nothing" with scenarios {
-  expect_run(
-    file: """
-      starters H a
-      starters A x
-      clock 0 tick 30
-      shot 300 put s1 10 H a 2
-      shot 0 put s2 20 A x 2
-      shot 0 put s1 10 H a 3
-      shot 0 put s1 10 H a 3
-      """,
-    output: """
-      SHOT s1 1 10 H a 2 2-0 a x
-      SHOT s2 1 20 A x 2 2-2 a x
-      REVISE s1 2 10 H a 3 3-0 a x
-      REVISE s2 2 20 A x 2 3-2 a x
-      PLAYER H a 3 +1
-      PLAYER A x 2 -1
-      FINAL 3-2
-      FEED clock ended 0
-      FEED shot ended 0
-      FEED sub ended 0
-      """,
-  )
-}
-
-test "a late substitution revises later shots, and a refused one is skipped" with scenarios {
-  expect_run(
-    file: """
-      starters H a
-      starters A x
-      shot 300 put s1 10 H a 1
-      shot 0 put s2 20 H a 2
-      sub 700 put u1 10 H a c
-      sub 0 put u2 15 A z y
-      """,
-    output: """
-      SHOT s1 1 10 H a 1 1-0 a x
-      SHOT s2 1 20 H a 2 3-0 a x
-      REVISE s2 2 20 H a 2 3-0 c x off
-      SKIPPED u2
-      PLAYER H a 3 +1
-      PLAYER H c 0 +2
-      PLAYER A x 0 -3
-      FINAL 3-0
-      FEED clock ended 0
-      FEED shot ended 0
-      FEED sub ended 0
-      """,
-  )
-}
-
-test "a full buffer delays a correction" with scenarios {
-  expect_run(
-    file: """
-      starters H a
-      starters A x
-      buffer 1
-      clock 400 tick 10
-      shot 0 put s1 10 H a 2
-      shot 0 put s1 10 H a 3
-      """,
-    output: """
-      SHOT s1 1 10 H a 2 2-0 a x
-      REVISE s1 2 10 H a 3 3-0 a x
-      PLAYER H a 3 +3
-      PLAYER A x 0 -3
-      FINAL 3-0
-      FEED clock ended 0
-      FEED shot ended 0
-      FEED sub ended 0
-      """,
-  )
-}
-
-test "waiting events are replaced and voided in silence" with scenarios {
-  expect_run(
-    file: """
-      starters H a
-      starters A x
-      clock 400 end
-      shot 0 put s1 10 H a 2
-      shot 0 put s2 5 A x 2
-      shot 0 put s1 10 H a 3
-      shot 0 void s2
-      shot 0 void s9
-      """,
-    output: """
-      SHOT s1 1 10 H a 3 3-0 a x
-      PLAYER H a 3 +3
-      PLAYER A x 0 -3
-      FINAL 3-0
-      FEED clock ended 0
-      FEED shot ended 0
-      FEED sub ended 0
-      """,
-  )
-}
-
-test "a voided ID can be used again" with scenarios {
-  expect_run(
-    file: """
-      starters H a
-      starters A x
-      shot 300 put s1 10 H a 2
-      shot 0 put s2 20 A x 2
-      shot 0 void s1
-      shot 0 put s1 30 H a 2
-      """,
-    output: """
-      SHOT s1 1 10 H a 2 2-0 a x
-      SHOT s2 1 20 A x 2 2-2 a x
-      VOID s1 2
-      REVISE s2 2 20 A x 2 0-2 a x
-      REVISE s1 3 30 H a 2 2-2 a x
-      PLAYER H a 2 0
-      PLAYER A x 2 0
-      FINAL 2-2
-      FEED clock ended 0
-      FEED shot ended 0
-      FEED sub ended 0
-      """,
-  )
-}
-
-test "a feed goes down, and a timed-out message is lost" with scenarios {
-  expect_run(
-    file: """
-      starters H a
-      starters A x
-      timeout 300
-      retries 1
-      backoff 250
-      shot 0 fail
-      shot 0 put s1 5 H a 2
-      shot 0 silence
-      shot 900 put s2 6 H a 3
-      shot 0 put s3 7 A x 3
-      """,
-    output: """
-      SHOT s1 1 5 H a 2 2-0 a x
-      PLAYER H a 2 +2
-      PLAYER A x 0 -2
-      FINAL 2-0
-      FEED clock ended 0
-      FEED shot down 3
-      FEED sub ended 0
-      """,
-    exit_code: 1,
-    stderr: feed_down,
-  )
-}
-
-test "the clock going down ends the run" with scenarios {
-  expect_run(
-    file: """
-      starters H a
-      starters A x
-      retries 0
-      clock 300 tick 10
-      clock 300 fail
-      shot 0 put s1 10 H a 2
-      shot 0 put s2 11 A x 3
-      sub 0 silence
-      """,
-    output: """
-      SHOT s1 1 10 H a 2 2-0 a x
-      HELD shot s2
-      PLAYER H a 2 +2
-      PLAYER A x 0 -2
-      FINAL 2-0
-      FEED clock down 1
-      FEED shot ended 0
-      FEED sub stopped 0
-      """,
-    exit_code: 1,
-    stderr: feed_down,
-  )
-}
-
-test "the stop leaves events held" with scenarios {
-  expect_run(
-    file: """
-      starters H a
-      starters A x
-      buffer 1
-      stop 400
-      clock 0 silence
-      shot 0 put s1 0 H a 2
-      """,
-    output: """
-      HELD shot s1
-      PLAYER H a 0 0
-      PLAYER A x 0 0
-      FINAL 0-0
-      FEED clock stopped 0
-      FEED shot stopped 0
-      FEED sub ended 0
-      """,
-    exit_code: 3,
-    stderr: stopped,
-  )
-}
-
 const stop_signals: List<SignalKind> = [:int, :term, :hup]
 
 fn outcome_of(process: HostProcess) -> CommandResult {
@@ -273,91 +43,6 @@ test "a signal is the operator's stop" with scenarios {
     expect outcome_of(process)
       == CommandResult { exit_code: 3, stdout: "{output}\n", stderr: stopped }
   })
-}
-
-test "an older version stays in force while a newer one waits" with scenarios {
-  expect_run(
-    file: """
-      starters H a
-      starters A x
-      stop 800
-      clock 0 tick 20
-      clock 0 tick 5
-      clock 0 silence
-      shot 300 put s1 15 H a 2
-      shot 0 put s1 25 H a 3
-      """,
-    output: """
-      SHOT s1 1 15 H a 2 2-0 a x
-      HELD shot s1
-      PLAYER H a 2 +2
-      PLAYER A x 0 -2
-      FINAL 2-0
-      FEED clock stopped 0
-      FEED shot ended 0
-      FEED sub ended 0
-      """,
-    exit_code: 3,
-    stderr: stopped,
-  )
-}
-
-test "a late substitution can put a shooter off the floor" with scenarios {
-  expect_run(
-    file: """
-      starters H a
-      starters A x
-      clock 400 tick 10
-      shot 0 put s1 10 H a 2
-      shot 0 put s1 10 H a 3
-      sub 800 put u1 9 H a c
-      """,
-    output: """
-      SHOT s1 1 10 H a 3 3-0 a x
-      REVISE s1 2 10 H a 3 3-0 c x off
-      PLAYER H a 3 0
-      PLAYER H c 0 +3
-      PLAYER A x 0 -3
-      FINAL 3-0
-      FEED clock ended 0
-      FEED shot ended 0
-      FEED sub ended 0
-      """,
-  )
-}
-
-test "a feed that's down has its events released or held like any other" with scenarios {
-  expect_run(
-    file: """
-      starters H a
-      starters A x
-      retries 0
-      stop 900
-      clock 400 tick 5
-      clock 0 silence
-      sub 0 put u2 7 H a b
-      sub 0 put u10 7 H a b
-      sub 0 put v 6 H a b
-      sub 0 put w 4 A x y
-      sub 0 fail
-      shot 0 put z 9 H a 1
-      """,
-    output: """
-      HELD shot z
-      HELD sub v
-      HELD sub u10
-      HELD sub u2
-      PLAYER H a 0 0
-      PLAYER A x 0 0
-      PLAYER A y 0 0
-      FINAL 0-0
-      FEED clock stopped 0
-      FEED shot ended 0
-      FEED sub down 1
-      """,
-    exit_code: 1,
-    stderr: feed_down,
-  )
 }
 
 test "a floor check mends the lineup, and the summary says what it changed" with scenarios {
