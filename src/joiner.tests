@@ -92,6 +92,6 @@ test "long games give the model's log lines" (seed: u64, capacity: SmallCapacity
   compare_with_model(games.either(seed, 60), capacity)
 }
 
-test "so do games whose buffers never fill" (seed: u64) {
+test "games whose buffers never fill give the model's log lines" (seed: u64) {
   compare_with_model(games.wide(seed, 100), 64)
 }

@@ -101,7 +101,7 @@ test "P4, P5: any delays and capacity give the same rows and summary" (
   expect_whole_game(game, failures, run, log)
 }
 
-test "P4, P5: so does any order of the tasks" {
+test "P4, P5: any order of the tasks gives the same rows and summary" {
   game = games.either(7, 40)
   (file, failures) = scenario_file(game, 2, 8)
   (run, log) = simulate(only: [], () => play(file))
