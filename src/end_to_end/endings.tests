@@ -114,3 +114,59 @@ test "a feed that's down has its events released or held like any other" with sc
     stderr: feed_down,
   )
 }
+
+test "a feed that's down or has ended sends none of its later steps" with scenarios {
+  expect_run(
+    file: """
+      starters H a
+      starters A x
+      retries 0
+      clock 400 tick 20
+      sub 0 put u1 5 H a b
+      sub 0 fail
+      sub 0 void u1
+      shot 0 put s1 10 H b 2
+      shot 0 end
+      shot 0 put s2 12 A x 3
+      """,
+    output: """
+      SHOT s1 1 10 H b 2 2-0 b x
+      PLAYER H a 0 0
+      PLAYER H b 2 +2
+      PLAYER A x 0 -2
+      FINAL 2-0
+      FEED clock ended 0
+      FEED shot ended 0
+      FEED sub down 1
+      """,
+    exit_code: 1,
+    stderr: feed_down,
+  )
+}
+
+test "a stopped run exits with 1 if a feed is down" with scenarios {
+  expect_run(
+    file: """
+      starters H a
+      starters A x
+      retries 1
+      stop 900
+      timeout 5000
+      clock 0 silence
+      shot 0 fail
+      shot 0 fail
+      sub 0 fail
+      sub 0 silence
+      """,
+    output: """
+      PLAYER H a 0 0
+      PLAYER A x 0 0
+      FINAL 0-0
+      FEED clock stopped 0
+      FEED shot down 2
+      FEED sub stopped 1
+      """,
+    exit_code: 1,
+    stderr: feed_down,
+  )
+}

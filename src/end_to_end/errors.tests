@@ -1,6 +1,6 @@
 // A wrong command line, a bad file, and output that can't be written.
 import server/scenarios { run_command, start_command }
-import ./machine { on_machine }
+import ./machine { on_machine, on_machine_with }
 
 fn expect_refusal(arguments: Str, exit_code: Int, message: Str) {
   outcome = run_command(arguments)
@@ -9,13 +9,23 @@ fn expect_refusal(arguments: Str, exit_code: Int, message: Str) {
 }
 
 test "a wrong command line or a bad file prints nothing" with scenarios {
-  on_machine("starters H a\nstarters A x\n# too many points\nshot 0 put s1 10 H a 4\n", () => {
+  file = "starters H a\nstarters A x\n# too many points\nshot 0 put s1 10 H a 4\n"
+  on_machine_with([("g.txt", file.bytes), ("--help", "")], () => {
     expect_refusal("", 2, "usage")
     expect_refusal("g.txt g.txt", 2, "usage")
     expect_refusal("absent.txt", 4, "cannot read")
     expect_refusal("g.txt", 5, "malformed line 4")
     expect_refusal("--help", 5, "malformed starters")
   })
+}
+
+test "a second argument is refused, even if both are good files" with scenarios {
+  on_machine("starters H a\nstarters A x\n", () => expect_refusal("g.txt g.txt", 2, "usage"))
+}
+
+test "teams of different sizes are refused before any shot is printed" with scenarios {
+  file = "starters H a b\nstarters A x\nshot 0 put s1 10 H a 2\n"
+  on_machine(file, () => expect_refusal("g.txt", 5, "malformed starters"))
 }
 
 test "a floor check's names are distinct, and minutes are asked for once" with scenarios {

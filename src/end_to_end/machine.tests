@@ -6,9 +6,12 @@ import ../run_model { Ending, Plan }
 pub const feed_down = "courtside: feed down\n"
 pub const stopped = "courtside: stopped\n"
 
-pub fn on_machine(file: Str, scene: fn()) {
-  scenarios.run(main.main, autostart: false, files: [("g.txt", file.bytes), ("--help", "")], scene)
+pub fn on_machine_with(files: [(Str, [u8])], scene: fn()) {
+  scenarios.run(main.main, autostart: false, files: files, scene)
 }
+
+// The machine has just this file, at g.txt.
+pub fn on_machine(file: Str, scene: fn()) { on_machine_with([("g.txt", file.bytes)], scene) }
 
 pub fn expect_run(file: Str, output: Str, exit_code: Int = 0, stderr: Str = "") {
   on_machine(file, () => {
