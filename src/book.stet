@@ -14,33 +14,37 @@ import ./timeline {
 // The score includes this shot. Shots with no move between them share their lineups.
 pub data Row { time: GameTime, shot: Shot, score: Score, lineups: Frozen<Lineups> }
 
-// Shots and moves are kept apart, so that a change of score walks no moves. `subs` has the sub
-// feed's events of both kinds.
+// Shots and moves are kept apart, so that a change of score walks no moves.
 pub type Book {
   pub readonly starters: Frozen<Lineups>,
   pub shots: Timeline<Shot, Row>,
-  pub subs: Timeline<Move, Frozen<Lineups>>,
+  pub moves: Timeline<Move, Frozen<Lineups>>,
 }
 
 pub type Shots = Entries<Shot, Row>
 pub type ListedShot = Listed<Shot, Row>
-pub type Subs = Entries<Move, Frozen<Lineups>>
+pub type Moves = Entries<Move, Frozen<Lineups>>
 
 // The move has the lineups that R8 gives, from those of the one before it.
-pub spec fn has_right_lineup(subs: Subs, index: Int, starters: Frozen<Lineups>) -> Bool {
-  entry = subs.entries().get(index) else return false
+pub spec fn has_right_lineup(moves: Moves, index: Int, starters: Frozen<Lineups>) -> Bool {
+  entry = moves.entries().get(index) else return false
   lineups = entry.value.state else return false
-  lineups.follow(state_ahead_of(subs.entries(), index) else starters, entry.value.play)
+  lineups.follow(state_ahead_of(moves.entries(), index) else starters, entry.value.play)
     and lineups.is_legal()
 }
 
-pub spec fn has_right_lineups(subs: Subs, starters: Frozen<Lineups>) -> Bool {
-  every i in 0..subs.entries().size { has_right_lineup(subs, i, starters) }
+pub spec fn has_right_lineups(moves: Moves, starters: Frozen<Lineups>) -> Bool {
+  every i in 0..moves.entries().size { has_right_lineup(moves, i, starters) }
 }
 
 // The row adds the shot to the score of the row before it, and has the lineups of the last
 // move in an earlier second.
-pub spec fn is_right_row(shots: Shots, index: Int, subs: Subs, starters: Frozen<Lineups>) -> Bool {
+pub spec fn is_right_row(
+  shots: Shots,
+  index: Int,
+  moves: Moves,
+  starters: Frozen<Lineups>,
+) -> Bool {
   entry = shots.entries().get(index) else return false
   row = entry.value.state else return false
   before = state_ahead_of(shots.entries(), index)?.score else Score {}
@@ -48,51 +52,51 @@ pub spec fn is_right_row(shots: Shots, index: Int, subs: Subs, starters: Frozen<
     and row.shot == entry.value.play
     and row.score.home == before.home + (if row.shot.team == :home { row.shot.points } else { 0 })
     and row.score.away == before.away + (if row.shot.team == :away { row.shot.points } else { 0 })
-    and row.lineups == lineups_at(row.time, subs, starters)
+    and row.lineups == lineups_at(row.time, moves, starters)
 }
 
-pub spec fn lineups_at(time: GameTime, subs: Subs, starters: Frozen<Lineups>) -> Frozen<Lineups> {
-  state_below(subs.entries(), Place { time, id: "" }) else starters
+pub spec fn lineups_at(time: GameTime, moves: Moves, starters: Frozen<Lineups>) -> Frozen<Lineups> {
+  state_below(moves.entries(), Place { time, id: "" }) else starters
 }
 
-pub spec fn has_right_rows(shots: Shots, subs: Subs, starters: Frozen<Lineups>) -> Bool {
-  every i in 0..shots.entries().size { is_right_row(shots, i, subs, starters) }
+pub spec fn has_right_rows(shots: Shots, moves: Moves, starters: Frozen<Lineups>) -> Bool {
+  every i in 0..shots.entries().size { is_right_row(shots, i, moves, starters) }
 }
 
 // The last `settle` left the book as a walk of all of it would have.
 pub spec fn Book.was_right(self) -> Bool {
   @starters.is_legal()
-    and has_right_lineups(@subs.settled, @starters)
-    and has_right_rows(@shots.settled, @subs.settled, @starters)
+    and has_right_lineups(@moves.settled, @starters)
+    and has_right_rows(@shots.settled, @moves.settled, @starters)
 }
 
 // And nothing has been put or removed since.
 pub spec fn Book.is_right(self) -> Bool {
   @was_right()
     and identical(@shots.settled, @shots.entries)
-    and identical(@subs.settled, @subs.entries)
+    and identical(@moves.settled, @moves.entries)
 }
 
 // The book has a shot at this time, or a move that takes effect (R13).
 pub spec fn Book.has_play_at(self, time: Int) -> Bool {
   (any place: Place { @shots.play_at(place) is not none and place.time == time })
-    or any i, sub in @subs.listed_events() { sub.place.time == time and @takes_effect_at(i) }
+    or any i, move in @moves.listed_events() { move.place.time == time and @takes_effect_at(i) }
 }
 
 pub spec fn Book.takes_effect_at(self, index: Int) -> Bool {
-  rules.takes_effect_at(@starters.home, @starters.away, @subs.listed_events(), index)
+  rules.takes_effect_at(@starters.home, @starters.away, @moves.listed_events(), index)
 }
 
 // This is the time of the last of the first `count` moves that takes effect, or 0 if none does.
 pub spec fn Book.is_last_move_time(self, time: Int, count: Int) -> Bool {
-  subs = @subs.listed_events()
-  0 <= count <= subs.size
-    and (every i in 0..count { subs[i].place.time <= time or not @takes_effect_at(i) })
-    and (time == 0 or any i in 0..count { subs[i].place.time == time and @takes_effect_at(i) })
+  moves = @moves.listed_events()
+  0 <= count <= moves.size
+    and (every i in 0..count { moves[i].place.time <= time or not @takes_effect_at(i) })
+    and (time == 0 or any i in 0..count { moves[i].place.time == time and @takes_effect_at(i) })
 }
 
 pub spec fn Book.has_nothing_to_walk(self) -> Bool {
-  @shots.unsettled.is_empty() and @subs.unsettled.is_empty()
+  @shots.unsettled.is_empty() and @moves.unsettled.is_empty()
 }
 
 // The row is what a walk of the whole book gives this shot (R8).
@@ -112,7 +116,7 @@ pub spec fn Book.are_true_at(self, lineups: Frozen<Lineups>, time: Int) -> Bool 
   lineups.is_legal() and every team: Team {
     every name: Text {
       lineups.of(team).has(name)
-        == rules.floor_at(@starters.of(team), team, @subs.listed_events(), time).has(name)
+        == rules.floor_at(@starters.of(team), team, @moves.listed_events(), time).has(name)
     }
   }
 }
@@ -147,9 +151,9 @@ pub spec fn Book.plus_minus_in_rows(self, team: Team, name: Text) -> Int {
 pub fn Book.new(take starters: Lineups) -> Book {
   claim if (old starters).is_legal() { result.is_right() }
   claim result.starters.value == old starters
-  claim result.shots.entries.entries().is_empty() and result.subs.entries.entries().is_empty()
+  claim result.shots.entries.entries().is_empty() and result.moves.entries.entries().is_empty()
 
-  Book { starters: Frozen.of(starters), shots: Timeline.new(), subs: Timeline.new() }
+  Book { starters: Frozen.of(starters), shots: Timeline.new(), moves: Timeline.new() }
 }
 
 // A place before every event at this time, since no ID is empty.
@@ -162,7 +166,7 @@ pub fn Book.settle(edit self) -> List<(Place, Row)> {
   claim @is_right() and @starters == old @starters
   claim every place: Place {
     @shots.play_at(place) == (old @shots).play_at(place)
-      and @subs.play_at(place) == (old @subs).play_at(place)
+      and @moves.play_at(place) == (old @moves).play_at(place)
   }
 
   claim lists_changes(result, (old @shots).entries.entries(), @shots.entries.entries())
@@ -175,14 +179,14 @@ pub fn Book.settle(edit self) -> List<(Place, Row)> {
     time: place.time,
     shot,
     score: (previous?.score else Score {}).after(shot),
-    lineups: timeline.state_before(@subs.entries, start_of(place.time)) else @starters,
+    lineups: timeline.state_before(@moves.entries, start_of(place.time)) else @starters,
   })
 
   proof rows_are_right(
     marked,
     @shots.entries,
-    (old @subs).settled,
-    @subs.entries,
+    (old @moves).settled,
+    @moves.entries,
     @starters,
     @shots.entries.entries().size,
   )
@@ -191,23 +195,23 @@ pub fn Book.settle(edit self) -> List<(Place, Row)> {
 
 fn Book.settle_lineups(edit self) {
   proved require @was_right()
-  claim identical(@starters, old @starters) and identical(@subs.settled, @subs.entries)
-  claim has_right_lineups(@subs.entries, @starters)
-  claim has_same_events(@subs.entries.entries(), (old @subs).entries.entries())
+  claim identical(@starters, old @starters) and identical(@moves.settled, @moves.entries)
+  claim has_right_lineups(@moves.entries, @starters)
+  claim has_same_events(@moves.entries.entries(), (old @moves).entries.entries())
   claim identical(@shots.entries, (old @shots).entries)
     and identical(@shots.settled, (old @shots).settled)
-  claim notes_changes(@shots.unsettled, (old @subs).settled, @subs.entries)
-  claim @subs.unsettled.is_empty()
+  claim notes_changes(@shots.unsettled, (old @moves).settled, @moves.entries)
+  claim @moves.unsettled.is_empty()
   claim if (old self).has_nothing_to_walk() { @has_nothing_to_walk() }
 
-  edited = @subs.unsettled.map(place => place.time)
-  changed = @subs
-    .settle((previous, _, sub) => Frozen.of((previous else @starters).after(sub)))
+  edited = @moves.unsettled.map(place => place.time)
+  changed = @moves
+    .settle((previous, _, move) => Frozen.of((previous else @starters).after(move)))
     .map(((place, _)) => place.time)
 
-  proof lineups_are_right(old @subs, @subs.entries, @starters, @subs.entries.entries().size)
+  proof lineups_are_right(old @moves, @moves.entries, @starters, @moves.entries.entries().size)
   prove every place: Place {
-    state_at(@subs.entries, place) == state_at((old @subs).settled, place)
+    state_at(@moves.entries, place) == state_at((old @moves).settled, place)
       or edited.has(place.time)
       or changed.has(place.time)
   }
@@ -227,23 +231,23 @@ fn Book.settle_lineups(edit self) {
 
 pub fn Book.lineups_for_shot(self, time: GameTime) -> Frozen<Lineups> {
   proved require @is_right()
-  claim result == lineups_at(time, @subs.entries, @starters)
+  claim result == lineups_at(time, @moves.entries, @starters)
   claim @are_true_at(result, time)
 
   proof lineups_at_are_true(self, time)
-  timeline.state_before(@subs.entries, start_of(time)) else @starters
+  timeline.state_before(@moves.entries, start_of(time)) else @starters
 }
 
 // Leaves out the moves that are refused, and returns 0 if there are no others.
 pub fn Book.last_move_time(self) -> GameTime {
   proved require @is_right()
-  spec all = @subs.entries.entries()
+  spec all = @moves.entries.entries()
   claim @is_last_move_time(result, all.size)
 
   var time: GameTime = 0, before = @starters
   spec var done = 0
-  proof timeline.keys_ascend(@subs.entries)
-  for entry in @subs.entries.iter() {
+  proof timeline.keys_ascend(@moves.entries)
+  for entry in @moves.entries.iter() {
     invariant 0 <= done <= all.size and identical(_rest.entries(), all[done..])
     invariant before == (state_ahead_of(all, done) else @starters)
     invariant @is_last_move_time(time, done)
@@ -259,29 +263,29 @@ pub fn Book.last_move_time(self) -> GameTime {
 
 fn Book.in_game_order(self) -> List<Happening> {
   claim rules.shots_in(result) == @shots.listed_events()
-  claim rules.subs_in(result) == @subs.listed_events()
+  claim rules.moves_in(result) == @moves.listed_events()
   claim rules.is_in_game_order(result)
 
   shots = @shots.events()
-  subs = @subs.events()
-  var happenings = List<Happening>(), next_sub = 0
+  moves = @moves.events()
+  var happenings = List<Happening>(), next_move = 0
   for at, shot in take shots {
-    invariant is_merged(happenings, @shots.listed_events(), at, subs, next_sub)
+    invariant is_merged(happenings, @shots.listed_events(), at, moves, next_move)
 
-    while subs.get(next_sub) is some(sub) and sub.place.time < shot.place.time {
-      invariant is_merged(happenings, @shots.listed_events(), at, subs, next_sub)
+    while moves.get(next_move) is some(move) and move.place.time < shot.place.time {
+      invariant is_merged(happenings, @shots.listed_events(), at, moves, next_move)
 
-      happenings.push(:sub(sub))
-      next_sub += 1
+      happenings.push(:move(move))
+      next_move += 1
     }
 
     happenings.push(:shot(shot))
   }
 
-  for at in next_sub..subs.size {
-    invariant is_merged(happenings, @shots.listed_events(), @shots.listed_events().size, subs, at)
+  for at in next_move..moves.size {
+    invariant is_merged(happenings, @shots.listed_events(), @shots.listed_events().size, moves, at)
 
-    happenings.push(:sub(subs[at]))
+    happenings.push(:move(moves[at]))
   }
 
   happenings
@@ -291,7 +295,7 @@ pub fn Book.box_score(self) -> BoxScore {
   proved require @is_right()
 
   // It's what R8 and R12 give for the book's events.
-  claim result.skipped == rules.refused_ids(@starters.home, @starters.away, @subs.listed_events())
+  claim result.skipped == rules.refused_ids(@starters.home, @starters.away, @moves.listed_events())
   claim tally.follows_rules(result.home, @starters.home, :home, @in_game_order())
   claim tally.follows_rules(result.away, @starters.away, :away, @in_game_order())
 

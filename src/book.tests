@@ -7,11 +7,11 @@ fn Book.shoot(edit self, id: Text, time: GameTime) {
 }
 
 fn Book.swap(edit self, id: Text, time: GameTime, leaving: Text, entering: Text) {
-  @subs.put(Move.swap(Substitution { team: :home, leaving, entering }).event(time, id))
+  @moves.put(Move.swap(Substitution { team: :home, leaving, entering }).event(time, id))
 }
 
 fn Book.check(edit self, id: Text, time: GameTime, players: List<Text>) {
-  @subs.put(Move.check(FloorCheck(:home, players)).event(time, id))
+  @moves.put(Move.check(FloorCheck(:home, players)).event(time, id))
 }
 
 // Each changed row's ID, score and home lineup.
@@ -45,7 +45,7 @@ test "a refused substitution is judged afresh when an earlier one comes or goes"
   book.swap("u1", 12, "a", "c")
   expect book.changes() == ["s2 4-0 d"] and book.box_score().skipped == []
 
-  expect book.subs.remove("u1")
+  expect book.moves.remove("u1")
   expect book.changes() == ["s2 4-0 a"] and book.box_score().skipped == ["u2"]
 }
 

@@ -12,8 +12,8 @@ pub data Correction { place: Place, team: Team, before: Frozen<Lineups>, after: 
 
 // Who is on the floor for the team after the book's first `count` moves, by R8.
 pub spec fn floor(book: Book, team: Team, count: Int) -> [Text] {
-  subs = book.subs.listed_events()
-  rules.floor_after(book.starters.of(team), team, subs[..count.clamp(0, subs.size)])
+  moves = book.moves.listed_events()
+  rules.floor_after(book.starters.of(team), team, moves[..count.clamp(0, moves.size)])
 }
 
 pub spec fn has_same_players(a: [Text], b: [Text]) -> Bool {
@@ -22,13 +22,13 @@ pub spec fn has_same_players(a: [Text], b: [Text]) -> Bool {
 
 // The book's move at this index is a floor check that changes who is on the floor.
 pub spec fn is_changing_check(book: Book, index: Int) -> Bool {
-  event = book.subs.listed_events().get(index) else return false
+  event = book.moves.listed_events().get(index) else return false
   event.play is :check(check)
     and not has_same_players(floor(book, check.team, index), floor(book, check.team, index + 1))
 }
 
 pub spec fn Correction.describes(self, book: Book, index: Int) -> Bool {
-  event = book.subs.listed_events().get(index) else return false
+  event = book.moves.listed_events().get(index) else return false
   @place == event.place
     and @team == rules.team_of(event.play)
     and @before.is_legal()
@@ -46,12 +46,12 @@ pub spec fn are_corrections(found: [Correction], book: Book, count: Int) -> Bool
 
 pub fn find(book: Book) -> List<Correction> {
   proved require book.is_right()
-  spec all = book.subs.entries.entries()
+  spec all = book.moves.entries.entries()
   claim are_corrections(result, book, all.size)
 
   var found = List<Correction>(), before = book.starters
   spec var done = 0
-  for entry in book.subs.entries.iter() {
+  for entry in book.moves.entries.iter() {
     invariant 0 <= done <= all.size and identical(_rest.entries(), all[done..])
     invariant before == (timeline.state_ahead_of(all, done) else book.starters)
     invariant are_corrections(found, book, done)

@@ -12,9 +12,9 @@ pub type Joiner {
   pub readonly watermark: Watermark,
   pub readonly highest_tick: GameTime = 0,  // Unlike the watermark, it ignores the clock's end.
   pub readonly shot_turns: TurnKeeper,
-  pub readonly sub_turns: TurnKeeper,
+  pub readonly move_turns: TurnKeeper,
   pub readonly waiting_shots: Buffer<Shot>,
-  pub readonly waiting_subs: Buffer<Move>,
+  pub readonly waiting_moves: Buffer<Move>,
   pub readonly book: Book,
   log: GameLog,
 }
@@ -26,18 +26,18 @@ pub type Joiner {
 
   // Nothing is in the book before the clock reaches it, and nothing waits after that.
   claim is_split_at(@watermark, @waiting_shots, @book.shots)
-  claim is_split_at(@watermark, @waiting_subs, @book.subs)
+  claim is_split_at(@watermark, @waiting_moves, @book.moves)
 
   // The book's order of places is R8's game order.
   claim every event: Event<Move> {
-    if @waiting_subs.events.has(event) or @book.subs.has(event) { game.is_placed_by_kind(event) }
+    if @waiting_moves.events.has(event) or @book.moves.has(event) { game.is_placed_by_kind(event) }
   }
 
   // Every event has its ID's turn, so a correction that waits has that of the event it will
   // replace.
-  claim @shot_turns.order == @sub_turns.order
+  claim @shot_turns.order == @move_turns.order
   claim has_turns_from(@shot_turns, @waiting_shots, @book.shots)
-  claim has_turns_from(@sub_turns, @waiting_subs, @book.subs)
+  claim has_turns_from(@move_turns, @waiting_moves, @book.moves)
 
   // The watermark never falls, and the settings never change.
   claim every method {
@@ -45,7 +45,7 @@ pub type Joiner {
   }
   claim every method {
     @waiting_shots.capacity == old @waiting_shots.capacity
-      and @waiting_subs.capacity == old @waiting_subs.capacity
+      and @waiting_moves.capacity == old @waiting_moves.capacity
       and @shot_turns.order == old @shot_turns.order
   }
 
@@ -71,7 +71,7 @@ pub spec fn has_turns_from<Play, State>(
 // and without it, no turn does.
 pub proof fn breaks_ties_as_set(joiner: Joiner, a: Place, b: Place) {
   require (joiner.book.shots.play_at(a) is not none and joiner.book.shots.play_at(b) is not none)
-    or (joiner.book.subs.play_at(a) is not none and joiner.book.subs.play_at(b) is not none)
+    or (joiner.book.moves.play_at(a) is not none and joiner.book.moves.play_at(b) is not none)
   claim (a < b) == match joiner.shot_turns.order {
     :as_sent => (a.time, a.is_check, a.turn) < (b.time, b.is_check, b.turn)
     :by_id => (a.time, a.is_check, a.id) < (b.time, b.is_check, b.id)
@@ -136,16 +136,16 @@ pub fn Joiner.new(starters: Lineups, capacity: Capacity, order: Order) -> Joiner
   proved require starters.is_legal()
   claim result.highest_tick == 0
   claim result.shot_turns.order == order
-  claim result.shot_turns.turns.is_empty() and result.sub_turns.turns.is_empty()
+  claim result.shot_turns.turns.is_empty() and result.move_turns.turns.is_empty()
   claim result.watermark < 0 and result.book.starters.value == starters
-  claim result.waiting_shots.capacity == capacity and result.waiting_subs.capacity == capacity
+  claim result.waiting_shots.capacity == capacity and result.waiting_moves.capacity == capacity
 
   Joiner {
     watermark: buffer.before_game,
     shot_turns: TurnKeeper(order),
-    sub_turns: TurnKeeper(order),
+    move_turns: TurnKeeper(order),
     waiting_shots: Buffer.new(capacity),
-    waiting_subs: Buffer.new(capacity),
+    waiting_moves: Buffer.new(capacity),
     book: Book(starters),
     log: GameLog(),
   }
@@ -156,13 +156,13 @@ pub fn Joiner.has_room(self, feed: Feed) -> Bool {
   claim result == match feed {
     :clock => true
     :shot => @waiting_shots.events.size < @waiting_shots.capacity
-    :sub => @waiting_subs.events.size < @waiting_subs.capacity
+    :sub => @waiting_moves.events.size < @waiting_moves.capacity
   }
 
   match feed {
     :clock => true
     :shot => @waiting_shots.has_room()
-    :sub => @waiting_subs.has_room()
+    :sub => @waiting_moves.has_room()
   }
 }
 
@@ -205,10 +205,10 @@ pub fn Joiner.handle(edit self, feed: Feed, take message: Message) -> Text {
     identical(@shot_turns, old @shot_turns)
   }
 
-  claim if old message is :sub(change) {
-    @sub_turns.follows(old @sub_turns, change)
+  claim if old message is :move(change) {
+    @move_turns.follows(old @move_turns, change)
   } else {
-    identical(@sub_turns, old @sub_turns)
+    identical(@move_turns, old @move_turns)
   }
 
   claim if old message is :shot(change) {
@@ -224,17 +224,17 @@ pub fn Joiner.handle(edit self, feed: Feed, take message: Message) -> Text {
     is_admitted(@watermark, old @waiting_shots, old @book.shots, @waiting_shots, @book.shots)
   }
 
-  claim if old message is :sub(change) {
+  claim if old message is :move(change) {
     is_applied(
-      @sub_turns.stamped(change),
+      @move_turns.stamped(change),
       @watermark,
-      old @waiting_subs,
-      old @book.subs,
-      @waiting_subs,
-      @book.subs,
+      old @waiting_moves,
+      old @book.moves,
+      @waiting_moves,
+      @book.moves,
     )
   } else {
-    is_admitted(@watermark, old @waiting_subs, old @book.subs, @waiting_subs, @book.subs)
+    is_admitted(@watermark, old @waiting_moves, old @book.moves, @waiting_moves, @book.moves)
   }
 
   // R9: an exact repeat of a shot in the book prints nothing, and nor does voiding any other ID.
@@ -251,20 +251,20 @@ pub fn Joiner.handle(edit self, feed: Feed, take message: Message) -> Text {
       withdrawn = apply(change, @watermark, edit @shot_turns, edit @waiting_shots, edit @book.shots)
       if withdrawn is some(id) { @log.add_void(id) }
     }
-    :sub(change) =>
-      _ = apply(change, @watermark, edit @sub_turns, edit @waiting_subs, edit @book.subs)
+    :move(change) =>
+      _ = apply(change, @watermark, edit @move_turns, edit @waiting_moves, edit @book.moves)
   }
 
   prove has_turns_from(@shot_turns, @waiting_shots, @book.shots)
-  prove has_turns_from(@sub_turns, @waiting_subs, @book.subs)
+  prove has_turns_from(@move_turns, @waiting_moves, @book.moves)
   if reached > @watermark {
     @watermark = reached
     admit_due(reached, edit @waiting_shots, edit @book.shots)
-    admit_due(reached, edit @waiting_subs, edit @book.subs)
+    admit_due(reached, edit @waiting_moves, edit @book.moves)
   }
 
   prove has_turns_from(@shot_turns, @waiting_shots, @book.shots)
-  prove has_turns_from(@sub_turns, @waiting_subs, @book.subs)
+  prove has_turns_from(@move_turns, @waiting_moves, @book.moves)
   for (place, row) in @book.settle() { @log.add_row(place.id, row) }
   @log.take_lines()
 }

@@ -15,14 +15,14 @@ fn message_of(step: Step) -> (Feed, Message) {
     }
     :sub(put) => {
       play = Substitution { team: team(put.is_home), leaving: put.leaving, entering: put.entering }
-      (:sub, :sub(:put(Move.swap(play).event(put.time, put.id))))
+      (:sub, :move(:put(Move.swap(play).event(put.time, put.id))))
     }
     :floor(put) => {
       play = FloorCheck(team(put.is_home), put.names)
-      (:sub, :sub(:put(Move.check(play).event(put.time, put.id))))
+      (:sub, :move(:put(Move.check(play).event(put.time, put.id))))
     }
     :void_shot(id) => (:shot, :shot(:void(id)))
-    :void_sub(id) => (:sub, :sub(:void(id)))
+    :void_sub(id) => (:sub, :move(:void(id)))
   }
 }
 
@@ -38,7 +38,7 @@ fn compare_with_model(game: Game, capacity: Capacity) {
 
     expect joiner.handle(feed, message) == plain.handle(step)
     expect joiner.waiting_shots.events.size <= capacity  // P5
-    expect joiner.waiting_subs.events.size <= capacity
+    expect joiner.waiting_moves.events.size <= capacity
   }
 
   expect joiner.handle(:shot, :end) == "" and joiner.handle(:sub, :end) == ""

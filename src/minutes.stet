@@ -34,7 +34,7 @@ pub spec fn plus_minus_in(units: Units, name: Text) -> Int {
 pub spec fn seconds_of(book: Book, team: Team, names: [Text], length: GameTime) -> Int {
   range_list(0, length).count(
     second => GameTime.of(second + 1) is some(end)
-      and lineups_at(end, book.subs.entries, book.starters).of(team) == names
+      and lineups_at(end, book.moves.entries, book.starters).of(team) == names
   )
 }
 
@@ -87,7 +87,7 @@ pub fn units(book: Book, team: Team, length: GameTime) -> Units {
       book.starters.of(team),
       team,
       name,
-      book.subs.listed_events(),
+      book.moves.listed_events(),
       length,
     ) and plus_minus_in(result, name) == book.plus_minus_in_rows(team, name)
   }

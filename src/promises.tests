@@ -161,7 +161,7 @@ fn model_of_book(run: Run, game: Game) -> Model {
     }))
   }
 
-  for event in run.joiner.book.subs.events() {
+  for event in run.joiner.book.moves.events() {
     (id, time, is_home) = (event.place.id, event.place.time, event.play.team() is :home)
     _ = plain.handle(match event.play {
       :swap(sub) =>

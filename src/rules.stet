@@ -19,11 +19,11 @@ pub spec fn takes_effect(floor: [Text], move: Move) -> Bool {
 }
 
 // Who is on the floor for a team after these moves, in no particular order.
-pub spec fn floor_after(starters: [Text], team: Team, subs: [Event<Move>]) -> [Text] {
+pub spec fn floor_after(starters: [Text], team: Team, moves: [Event<Move>]) -> [Text] {
   claim result.size == starters.size
 
-  last = subs.last() else return starters
-  floor = floor_after(starters, team, subs[..subs.size - 1])
+  last = moves.last() else return starters
+  floor = floor_after(starters, team, moves[..moves.size - 1])
   if team_of(last.play) != team or not takes_effect(floor, last.play) { return floor }
   match last.play {
     :swap(sub) => floor.map(name => if name == sub.leaving { sub.entering } else { name })
@@ -55,8 +55,8 @@ pub proof fn check_forgets_the_past(
 }
 
 // Who is on the floor for a shot at this time. It comes before the moves of its second.
-pub spec fn floor_at(starters: [Text], team: Team, subs: [Event<Move>], time: Int) -> [Text] {
-  floor_after(starters, team, subs.filter(sub => sub.place.time < time))
+pub spec fn floor_at(starters: [Text], team: Team, moves: [Event<Move>], time: Int) -> [Text] {
+  floor_after(starters, team, moves.filter(move => move.place.time < time))
 }
 
 // A change at T counts from T, so the second that starts at T comes after the moves up to T.
@@ -64,10 +64,10 @@ pub spec fn seconds_played(
   starters: [Text],
   team: Team,
   name: Text,
-  subs: [Event<Move>],
+  moves: [Event<Move>],
   length: Int,
 ) -> Int {
-  range_list(0, length).count(second => floor_at(starters, team, subs, second + 1).has(name))
+  range_list(0, length).count(second => floor_at(starters, team, moves, second + 1).has(name))
 }
 
 pub spec fn opponent(team: Team) -> Team {
@@ -79,9 +79,9 @@ pub spec fn score(team: Team, shots: [Event<Shot>]) -> Int {
 }
 
 // The IDs of the moves that are refused, in order.
-pub spec fn refused_ids(home: [Text], away: [Text], subs: [Event<Move>]) -> [Text] {
-  last = subs.last() else return []
-  earlier = subs[..subs.size - 1]
+pub spec fn refused_ids(home: [Text], away: [Text], moves: [Event<Move>]) -> [Text] {
+  last = moves.last() else return []
+  earlier = moves[..moves.size - 1]
   floor = match team_of(last.play) {
     :home => floor_after(home, :home, earlier)
     :away => floor_after(away, :away, earlier)
@@ -92,19 +92,22 @@ pub spec fn refused_ids(home: [Text], away: [Text], subs: [Event<Move>]) -> [Tex
 }
 
 // The move at this index takes effect, whether or not it changes who is on the floor.
-pub spec fn takes_effect_at(home: [Text], away: [Text], subs: [Event<Move>], index: Int) -> Bool {
-  sub = subs.get(index) else return false
-  team = team_of(sub.play)
-  takes_effect(floor_after(if team == :home { home } else { away }, team, subs[..index]), sub.play)
+pub spec fn takes_effect_at(home: [Text], away: [Text], moves: [Event<Move>], index: Int) -> Bool {
+  move = moves.get(index) else return false
+  team = team_of(move.play)
+  takes_effect(
+    floor_after(if team == :home { home } else { away }, team, moves[..index]),
+    move.play,
+  )
 }
 
 // Game order is by time, then shots, substitutions, floor checks, then by turn or ID.
 pub spec fn comes_before(earlier: Happening, later: Happening) -> Bool {
   match (earlier, later) {
     (:shot(a), :shot(b)) => a.place < b.place
-    (:shot(a), :sub(b)) => a.place.time <= b.place.time
-    (:sub(a), :shot(b)) => a.place.time < b.place.time
-    (:sub(a), :sub(b)) => a.place < b.place
+    (:shot(a), :move(b)) => a.place.time <= b.place.time
+    (:move(a), :shot(b)) => a.place.time < b.place.time
+    (:move(a), :move(b)) => a.place < b.place
   }
 }
 
@@ -119,9 +122,9 @@ pub spec fn shots_in(game: [Happening]) -> [Event<Shot>] {
   shots_in(game[..game.size - 1]) + if last is :shot(shot) { [shot] } else { [] }
 }
 
-pub spec fn subs_in(game: [Happening]) -> [Event<Move>] {
+pub spec fn moves_in(game: [Happening]) -> [Event<Move>] {
   last = game.last() else return []
-  subs_in(game[..game.size - 1]) + if last is :sub(sub) { [sub] } else { [] }
+  moves_in(game[..game.size - 1]) + if last is :move(move) { [move] } else { [] }
 }
 
 // What a shot is worth to everyone in this team's lineup.
@@ -141,7 +144,7 @@ pub spec fn points(team: Team, name: Text, game: [Happening]) -> Int {
 pub spec fn plus_minus(starters: [Text], team: Team, name: Text, game: [Happening]) -> Int {
   last = game.last() else return 0
   earlier = game[..game.size - 1]
-  is_on_floor = floor_after(starters, team, subs_in(earlier)).has(name)
+  is_on_floor = floor_after(starters, team, moves_in(earlier)).has(name)
   plus_minus(starters, team, name, earlier)
     + if last is :shot(shot) and is_on_floor { swing(team, shot.play) } else { 0 }
 }
@@ -159,8 +162,8 @@ pub spec fn is_listed(starters: [Text], team: Team, name: Text, game: [Happening
   earlier = game[..game.size - 1]
   is_listed(starters, team, name, earlier) or match last {
     :shot(shot) => shot.play.team == team and shot.play.player == name
-    :sub(sub) => team_of(sub.play) == team
-      and brings_in(sub.play, name)
-      and takes_effect(floor_after(starters, team, subs_in(earlier)), sub.play)
+    :move(move) => team_of(move.play) == team
+      and brings_in(move.play, name)
+      and takes_effect(floor_after(starters, team, moves_in(earlier)), move.play)
   }
 }

@@ -42,10 +42,10 @@ test "each feed gets its own steps, in file order" {
 
   with Cues = copy scenario.script {
     expect Cues.next_step(:shot) == Step { delay: 1ms, outcome: :message(:shot(:put(shot))) }
-    expect Cues.next_step(:sub) == Step { delay: 2ms, outcome: :message(:sub(:put(sub))) }
+    expect Cues.next_step(:sub) == Step { delay: 2ms, outcome: :message(:move(:put(sub))) }
     expect Cues.next_step(:clock) == Step { delay: 3ms, outcome: :message(:tick(7)) }
     expect Cues.next_step(:shot) == Step { delay: 4ms, outcome: :message(:shot(:void("s"))) }
-    expect Cues.next_step(:sub) == Step { delay: 5ms, outcome: :message(:sub(:void("u"))) }
+    expect Cues.next_step(:sub) == Step { delay: 5ms, outcome: :message(:move(:void("u"))) }
     expect Cues.next_step(:clock) == Step { delay: 6ms, outcome: :failure }
     expect Cues.next_step(:clock) == Step { delay: 7ms, outcome: :silence }
     expect Cues.next_step(:clock) == Step { delay: 8ms, outcome: :message(:end) }

@@ -38,7 +38,7 @@ pub fn parts(run: Run, reports_minutes: Bool) -> List<Text> {
 
   var all: List<Text> = [
     held_lines(:shot, run.joiner.waiting_shots.events),
-    held_lines(:sub, run.joiner.waiting_subs.events),
+    held_lines(:sub, run.joiner.waiting_moves.events),
     box.skipped.map(id => "SKIPPED {id}\n").join(""),
   ]
 

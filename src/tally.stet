@@ -4,7 +4,7 @@ import ./lineup { Lineup, Verdict, is_distinct }
 import ./rules
 
 // An event of either feed.
-pub type Happening = shot(Event<Shot>) | sub(Event<Move>)
+pub type Happening = shot(Event<Shot>) | move(Event<Move>)
 
 pub data Figures { points: Int = 0, plus_minus: Int = 0 }
 
@@ -62,7 +62,7 @@ spec fn Side.plus_minus(self, name: Text, lead: Int) -> Int {
 
 // The side stands as the rules have it after these happenings.
 spec fn Side.follows(self, starters: [Text], team: Team, game: [Happening], lead: Int) -> Bool {
-  @floor == rules.floor_after(starters, team, rules.subs_in(game))
+  @floor == rules.floor_after(starters, team, rules.moves_in(game))
     and is_distinct(@floor)
     and every name: Text {
       @lists(name) == rules.is_listed(starters, team, name, game)
@@ -210,7 +210,7 @@ pub fn tally(home_starters: [Text], away_starters: [Text], game: [Happening]) ->
   claim total_plus_minus(result.home) + total_plus_minus(result.away) == 0
 
   // R8 and R12
-  claim result.skipped == rules.refused_ids(home_starters, away_starters, rules.subs_in(game))
+  claim result.skipped == rules.refused_ids(home_starters, away_starters, rules.moves_in(game))
   claim if is_distinct(home_starters) { follows_rules(result.home, home_starters, :home, game) }
   claim if is_distinct(away_starters) { follows_rules(result.away, away_starters, :away, game) }
 
@@ -221,9 +221,9 @@ pub fn tally(home_starters: [Text], away_starters: [Text], game: [Happening]) ->
     invariant score.home == total_points(home.players) and score.away == total_points(away.players)
     invariant total_plus_minus(home.players) == 0 and total_plus_minus(away.players) == 0
     invariant home.floor.size == away.floor.size
-    invariant home.floor == rules.floor_after(home_starters, :home, rules.subs_in(game[..at]))
-    invariant away.floor == rules.floor_after(away_starters, :away, rules.subs_in(game[..at]))
-    invariant skipped == rules.refused_ids(home_starters, away_starters, rules.subs_in(game[..at]))
+    invariant home.floor == rules.floor_after(home_starters, :home, rules.moves_in(game[..at]))
+    invariant away.floor == rules.floor_after(away_starters, :away, rules.moves_in(game[..at]))
+    invariant skipped == rules.refused_ids(home_starters, away_starters, rules.moves_in(game[..at]))
     invariant if is_distinct(home_starters) {
       home.follows(home_starters, :home, game[..at], score.home - score.away)
     }
@@ -241,7 +241,7 @@ pub fn tally(home_starters: [Text], away_starters: [Text], game: [Happening]) ->
           :away => away.add_points(shot.player, shot.points)
         }
       }
-      :sub(event) => {
+      :move(event) => {
         verdict = match event.play.team() {
           :home => home.apply(event.play, score.home - score.away)
           :away => away.apply(event.play, score.away - score.home)

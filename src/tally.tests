@@ -5,7 +5,7 @@ fn shot(team: Team, player: Text, points: Points) -> Happening {
 }
 
 fn sub(id: Text, team: Team, leaving: Text, entering: Text) -> Happening {
-  :sub(Move.swap(Substitution { team, leaving, entering }).event(0, id))
+  :move(Move.swap(Substitution { team, leaving, entering }).event(0, id))
 }
 
 fn players(rows: [(Text, Int, Int)]) -> Players {

@@ -1,13 +1,13 @@
 // Why the rows are what the rules give, and add up to the box score.
 part of book
 
-proof fn floor_follows(starters: [Text], team: Team, subs: [Event<Move>]) {
-  require subs.size > 0
+proof fn floor_follows(starters: [Text], team: Team, moves: [Event<Move>]) {
+  require moves.size > 0
 
-  spec move = subs[subs.size - 1].play
-  spec before = rules.floor_after(starters, team, subs[..subs.size - 1])
+  spec move = moves[moves.size - 1].play
+  spec before = rules.floor_after(starters, team, moves[..moves.size - 1])
   claim every name: Text {
-    rules.floor_after(starters, team, subs).has(name)
+    rules.floor_after(starters, team, moves).has(name)
       == if team == rules.team_of(move) and rules.takes_effect(before, move) {
         match move {
           :swap(sub) => name == sub.entering or (name != sub.leaving and before.has(name))
@@ -20,23 +20,23 @@ proof fn floor_follows(starters: [Text], team: Team, subs: [Event<Move>]) {
 }
 
 pub proof fn lineups_are_true(book: Book, count: Int, team: Team) {
-  spec subs = book.subs.listed_events()
+  spec moves = book.moves.listed_events()
 
-  require book.is_right() and 0 <= count <= subs.size
+  require book.is_right() and 0 <= count <= moves.size
 
-  spec lineups = state_ahead_of(book.subs.entries.entries(), count) else book.starters
+  spec lineups = state_ahead_of(book.moves.entries.entries(), count) else book.starters
   claim lineups.is_legal() and lineups.of(team).size == book.starters.of(team).size
   claim every name: Text {
     lineups.of(team).has(name)
-      == rules.floor_after(book.starters.of(team), team, subs[..count]).has(name)
+      == rules.floor_after(book.starters.of(team), team, moves[..count]).has(name)
   }
 
   if count == 0 { return }
   lineups_are_true(book, count - 1, team)
-  prove has_right_lineup(book.subs.entries, count - 1, book.starters)
+  prove has_right_lineup(book.moves.entries, count - 1, book.starters)
 
   // The last move changes the rules' floor just as it changes the book's lineup.
-  floor_follows(book.starters.of(team), team, subs[..count])
+  floor_follows(book.starters.of(team), team, moves[..count])
 }
 
 proof fn scores_are_true(book: Book, count: Int) {
@@ -51,10 +51,10 @@ proof fn scores_are_true(book: Book, count: Int) {
   if count > 0 { scores_are_true(book, count - 1) }
 }
 
-proof fn earlier_subs_come_first(subs: [Event<Move>], time: Int, count: Int) {
-  require 0 <= count <= subs.size
-    and every i, sub in subs { (i < count) == (sub.place.time < time) }
-  claim subs.filter(sub => sub.place.time < time) == subs[..count]
+proof fn earlier_moves_come_first(moves: [Event<Move>], time: Int, count: Int) {
+  require 0 <= count <= moves.size
+    and every i, move in moves { (i < count) == (move.place.time < time) }
+  claim moves.filter(move => move.place.time < time) == moves[..count]
 }
 
 proof fn row_is_true(book: Book, index: Int) {
@@ -67,13 +67,13 @@ proof fn row_is_true(book: Book, index: Int) {
 
 proof fn lineups_at_are_true(book: Book, time: GameTime) {
   require book.is_right()
-  claim book.are_true_at(lineups_at(time, book.subs.entries, book.starters), time)
+  claim book.are_true_at(lineups_at(time, book.moves.entries, book.starters), time)
 
   start = Place { time, id: "" }
-  count = sorted.count_below(book.subs.entries.entries(), start)
-  timeline.keys_ascend(book.subs.entries)
-  timeline.counts_below(book.subs.entries.entries(), start)
-  earlier_subs_come_first(book.subs.listed_events(), start.time, count)
+  count = sorted.count_below(book.moves.entries.entries(), start)
+  timeline.keys_ascend(book.moves.entries)
+  timeline.counts_below(book.moves.entries.entries(), start)
+  earlier_moves_come_first(book.moves.listed_events(), start.time, count)
   lineups_are_true(book, count, :home)
   lineups_are_true(book, count, :away)
 }
@@ -90,25 +90,25 @@ proof fn totals_are_of_shots(happenings: [Happening], team: Team, name: Text) {
 }
 
 // In game order, the moves before a shot are those of earlier seconds.
-proof fn subs_before_shot(happenings: [Happening], at: Int, time: Int, count: Int) {
+proof fn moves_before_shot(happenings: [Happening], at: Int, time: Int, count: Int) {
   require rules.is_in_game_order(happenings)
     and 0 <= at < happenings.size
     and 0 <= count <= happenings.size
   require happenings[at] is :shot(shot) and shot.place.time == time
-  claim rules.subs_in(happenings[..count]).filter(sub => sub.place.time < time)
-    == rules.subs_in(happenings[..min(at, count)])
+  claim rules.moves_in(happenings[..count]).filter(move => move.place.time < time)
+    == rules.moves_in(happenings[..min(at, count)])
 
-  if count > 0 { subs_before_shot(happenings, at, time, count - 1) }
+  if count > 0 { moves_before_shot(happenings, at, time, count - 1) }
 }
 
 spec fn swing_on_floor(
   starters: [Text],
   team: Team,
   name: Text,
-  subs: [Event<Move>],
+  moves: [Event<Move>],
   shot: Event<Shot>,
 ) -> Int {
-  if rules.floor_at(starters, team, subs, shot.place.time).has(name) {
+  if rules.floor_at(starters, team, moves, shot.place.time).has(name) {
     rules.swing(team, shot.play)
   } else {
     0
@@ -125,12 +125,12 @@ proof fn plus_minus_is_of_shots(
   require rules.is_in_game_order(happenings) and 0 <= count <= happenings.size
   claim rules.plus_minus(starters, team, name, happenings[..count])
     == rules.shots_in(happenings[..count])
-      .sum(shot => swing_on_floor(starters, team, name, rules.subs_in(happenings), shot))
+      .sum(shot => swing_on_floor(starters, team, name, rules.moves_in(happenings), shot))
 
   if count > 0 {
     plus_minus_is_of_shots(starters, team, name, happenings, count - 1)
     if happenings[count - 1] is :shot(shot) {
-      subs_before_shot(happenings, count - 1, shot.place.time, happenings.size)
+      moves_before_shot(happenings, count - 1, shot.place.time, happenings.size)
     }
   }
 }
@@ -138,7 +138,7 @@ proof fn plus_minus_is_of_shots(
 proof fn rows_add_up(book: Book, happenings: [Happening], team: Team, name: Text) {
   require book.is_right() and rules.is_in_game_order(happenings)
   require rules.shots_in(happenings) == book.shots.listed_events()
-  require rules.subs_in(happenings) == book.subs.listed_events()
+  require rules.moves_in(happenings) == book.moves.listed_events()
   claim rules.points(team, name, happenings) == book.points_in_rows(team, name)
   claim rules.plus_minus(book.starters.of(team), team, name, happenings)
     == book.plus_minus_in_rows(team, name)

@@ -2,7 +2,7 @@
 part of book
 
 // The shots are to be walked from just after each place where the lineups have changed.
-spec fn notes_changes(starts: [Place], was: Subs, now: Subs) -> Bool {
+spec fn notes_changes(starts: [Place], was: Moves, now: Moves) -> Bool {
   every place: Place {
     state_at(now, place) == state_at(was, place)
       or place.time == game.max_time
@@ -12,7 +12,7 @@ spec fn notes_changes(starts: [Place], was: Subs, now: Subs) -> Bool {
 
 proof fn lineups_are_right(
   was: Timeline<Move, Frozen<Lineups>>,
-  now: Subs,
+  now: Moves,
   starters: Frozen<Lineups>,
   count: Int,
 ) {
@@ -38,49 +38,51 @@ proof fn lineups_are_right(
 proof fn rows_are_right(
   was: Timeline<Shot, Row>,
   now: Shots,
-  old_subs: Subs,
-  subs: Subs,
+  old_moves: Moves,
+  moves: Moves,
   starters: Frozen<Lineups>,
   count: Int,
 ) {
-  require old_subs.is_valid() and subs.is_valid() and notes_changes(was.unsettled, old_subs, subs)
-  require has_right_rows(was.settled, old_subs, starters)
+  require old_moves.is_valid()
+    and moves.is_valid()
+    and notes_changes(was.unsettled, old_moves, moves)
+  require has_right_rows(was.settled, old_moves, starters)
   require has_same_events(now.entries(), was.entries.entries()) and 0 <= count <= now.entries().size
   require every i in 0..now.entries().size {
-    is_right_row(now, i, subs, starters)
+    is_right_row(now, i, moves, starters)
       or is_passed_over(now.entries(), was.entries.entries(), was.unsettled, i)
   }
 
-  claim every i in 0..count { is_right_row(now, i, subs, starters) }
+  claim every i in 0..count { is_right_row(now, i, moves, starters) }
 
   if count == 0 { return }
   index = count - 1
-  rows_are_right(was, now, old_subs, subs, starters, index)
-  if is_right_row(now, index, subs, starters) { return }
+  rows_are_right(was, now, old_moves, moves, starters, index)
+  if is_right_row(now, index, moves, starters) { return }
 
   // The walk passed over this row, so it's as it was, and so is the one before it.
   all = was.entries.entries()
-  prove index == 0 or is_right_row(now, index - 1, subs, starters)
+  prove index == 0 or is_right_row(now, index - 1, moves, starters)
   timeline.is_as_settled(was, index)
   at = sorted.count_below(was.settled.entries(), all[index].key)
-  prove is_right_row(was.settled, at, old_subs, starters)
-  prove index == 0 or is_right_row(was.settled, at - 1, old_subs, starters)
+  prove is_right_row(was.settled, at, old_moves, starters)
+  prove index == 0 or is_right_row(was.settled, at - 1, old_moves, starters)
 
   // No lineups changed between the two, or a walk would have started here.
   from = Place { time: if index == 0 { 0 } else { all[index - 1].key.time }, id: "" }
   to = Place { time: all[index].key.time, id: "" }
   timeline.keys_ascend(was.entries)
   prove every place: Place {
-    if from <= place < to { state_at(subs, place) == state_at(old_subs, place) }
+    if from <= place < to { state_at(moves, place) == state_at(old_moves, place) }
   } by {
     timeline.counts_below(all, Place { time: place.time + 1, id: "" })
   }
 
-  timeline.same_state_below(subs, old_subs, from, to)
-  timeline.finds_last_below(subs, from)
-  timeline.finds_last_below(old_subs, from)
-  prove lineups_at(from.time, subs, starters) == lineups_at(from.time, old_subs, starters)
-  prove lineups_at(to.time, subs, starters) == lineups_at(to.time, old_subs, starters)
+  timeline.same_state_below(moves, old_moves, from, to)
+  timeline.finds_last_below(moves, from)
+  timeline.finds_last_below(old_moves, from)
+  prove lineups_at(from.time, moves, starters) == lineups_at(from.time, old_moves, starters)
+  prove lineups_at(to.time, moves, starters) == lineups_at(to.time, old_moves, starters)
 }
 
 // `game` has the first shots and moves in game order, and the next of each comes later.
@@ -88,16 +90,16 @@ spec fn is_merged(
   game: [Happening],
   shots: [Event<Shot>],
   next_shot: Int,
-  subs: [Event<Move>],
-  next_sub: Int,
+  moves: [Event<Move>],
+  next_move: Int,
 ) -> Bool {
   0 <= next_shot <= shots.size
-    and 0 <= next_sub <= subs.size
+    and 0 <= next_move <= moves.size
     and rules.shots_in(game) == shots[..next_shot]
-    and rules.subs_in(game) == subs[..next_sub]
+    and rules.moves_in(game) == moves[..next_move]
     and rules.is_in_game_order(game)
     and every done in game {
       (next_shot == shots.size or rules.comes_before(done, :shot(shots[next_shot])))
-        and (next_sub == subs.size or rules.comes_before(done, :sub(subs[next_sub])))
+        and (next_move == moves.size or rules.comes_before(done, :move(moves[next_move])))
     }
 }

@@ -3,7 +3,7 @@ part of corrections
 
 // The book's lineups are sorted, so they differ just when their players do.
 proof fn compares_lineups(book: Book, index: Int) {
-  spec all = book.subs.entries.entries()
+  spec all = book.moves.entries.entries()
 
   require book.is_right() and 0 <= index < all.size
 

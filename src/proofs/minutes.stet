@@ -15,7 +15,7 @@ spec fn are_counted(units: Units, book: Book, team: Team, length: GameTime, coun
         book.starters.of(team),
         team,
         name,
-        book.subs.listed_events(),
+        book.moves.listed_events(),
         length,
       )
         and plus_minus_in(units, name)
