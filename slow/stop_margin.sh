@@ -34,7 +34,7 @@ write_game() {
         next_kind = kind[1 + i % count]
         if (next_kind == "check") print "sub 0 floor " event " H" five(5 * i)
         if (next_kind == "away_check") print "sub 0 floor " event " A" five(5 * i)
-        if (next_kind == "swap") print "sub 0 put " event " H" name(i - 1) name(i + 4)
+        if (next_kind == "substitution") print "sub 0 put " event " H" name(i - 1) name(i + 4)
         if (next_kind == "refused") print "sub 0 put " event " H nobody" name(i)
         if (next_kind == "shot") print "shot 0 put " event " H" name(5 * i) " 2"
       }
@@ -58,7 +58,7 @@ expect_margins() {
   launcher=$2
   expect_margin check silent
   expect_margin 'check away_check' silent 7919
-  for kinds in check swap refused shot 'check shot'; do expect_margin "$kinds" correcting; done
+  for kinds in check substitution refused shot 'check shot'; do expect_margin "$kinds" correcting; done
 }
 
 expect_margins 100000 env

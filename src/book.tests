@@ -6,12 +6,12 @@ fn Book.shoot(edit self, id: Text, time: GameTime) {
   @shots.put(Event { place: Place { time, id }, play })
 }
 
-fn Book.swap(edit self, id: Text, time: GameTime, leaving: Text, entering: Text) {
-  @moves.put(Move.swap(Substitution { team: :home, leaving, entering }).event(time, id))
+fn Book.substitute(edit self, id: Text, time: GameTime, leaving: Text, entering: Text) {
+  @moves.put(Move.substitution(Substitution { team: :home, leaving, entering }).event(time, id))
 }
 
 fn Book.check(edit self, id: Text, time: GameTime, players: List<Text>) {
-  @moves.put(Move.check(FloorCheck(:home, players)).event(time, id))
+  @moves.put(Move.floor_check(FloorCheck(:home, players)).event(time, id))
 }
 
 // Each changed row's ID, score and home lineup.
@@ -29,20 +29,20 @@ fn two_shots() -> Book {
 
 test "a substitution follows the shots of its second" {
   var book = two_shots()
-  book.swap("u1", 10, "a", "c")
+  book.substitute("u1", 10, "a", "c")
   expect book.changes() == ["s2 4-0 c"]
   expect book.box_score().home["a"] == Figures { points: 4, plus_minus: 2 }
 
-  book.swap("u1", 9, "a", "c")
+  book.substitute("u1", 9, "a", "c")
   expect book.changes() == ["s1 2-0 c"]
 }
 
 test "a refused substitution is judged afresh when an earlier one comes or goes" {
   var book = two_shots()
-  book.swap("u2", 15, "c", "d")
+  book.substitute("u2", 15, "c", "d")
   expect book.changes() == [] and book.box_score().skipped == ["u2"]
 
-  book.swap("u1", 12, "a", "c")
+  book.substitute("u1", 12, "a", "c")
   expect book.changes() == ["s2 4-0 d"] and book.box_score().skipped == []
 
   expect book.moves.remove("u1")
@@ -52,7 +52,7 @@ test "a refused substitution is judged afresh when an earlier one comes or goes"
 test "a substitution in the last second changes no row" {
   var book = two_shots()
   book.shoot("s3", game.max_time)
-  book.swap("u1", game.max_time, "a", "c")
+  book.substitute("u1", game.max_time, "a", "c")
   expect book.changes() == ["s3 6-0 a"]
   expect book.box_score().home["c"] == Figures {}
 }
@@ -62,11 +62,11 @@ test "a floor check follows the shots and substitutions of its second, whatever 
   book.check("f1", 10, ["c"])
   expect book.changes() == ["s2 4-0 c"]
 
-  book.swap("u1", 10, "a", "b")
+  book.substitute("u1", 10, "a", "b")
   expect book.changes() == [] and book.box_score().skipped == []
 
   // As a substitution, the same ID goes first in that second.
-  book.swap("f1", 10, "a", "d")
+  book.substitute("f1", 10, "a", "d")
   expect book.changes() == ["s2 4-0 d"] and book.box_score().skipped == ["u1"]
 }
 

@@ -23,7 +23,7 @@ pub spec fn has_same_players(a: [Text], b: [Text]) -> Bool {
 // The book's move at this index is a floor check that changes who is on the floor.
 pub spec fn is_changing_check(book: Book, index: Int) -> Bool {
   event = book.moves.listed_events().get(index) else return false
-  event.play is :check(check)
+  event.play is :floor_check(check)
     and not has_same_players(floor(book, check.team, index), floor(book, check.team, index + 1))
 }
 
@@ -58,7 +58,8 @@ pub fn find(book: Book) -> List<Correction> {
 
     proof compares_lineups(book, done)
     after = entry.value.state else panic("the book is settled")
-    if entry.value.play is :check(check) and after.names(check.team) != before.names(check.team) {
+    if entry.value.play is :floor_check(check)
+        and after.names(check.team) != before.names(check.team) {
       found.push(Correction { place: entry.key, team: check.team, before, after })
     }
 

@@ -40,13 +40,13 @@ pub fn FloorCheck.new(team: Team, players: [Text]) -> FloorCheck {
   FloorCheck { team, players: Frozen.of(players.sorted()) }
 }
 
-// What the sub feed reports.
-pub type Move = swap(Substitution) | check(FloorCheck)
+// What the sub feed reports. The spec has no one word for both kinds.
+pub type Move = substitution(Substitution) | floor_check(FloorCheck)
 
 pub fn Move.team(self) -> Team {
   match self {
-    :swap(sub) => sub.team
-    :check(check) => check.team
+    :substitution(substitution) => substitution.team
+    :floor_check(check) => check.team
   }
 }
 
@@ -55,13 +55,13 @@ pub data Event<Play> { place: Place, play: Play }
 
 // The place puts a floor check after the substitutions of its second, as game order does.
 pub fn is_placed_by_kind(event: Event<Move>) -> Bool {
-  event.place.is_check == (event.play is :check(_))
+  event.place.is_check == (event.play is :floor_check(_))
 }
 
 pub fn Move.event(take self, time: GameTime, take id: Text) -> Event<Move> {
   claim is_placed_by_kind(result)
 
-  Event { place: Place { time, is_check: self is :check(_), id }, play: self }
+  Event { place: Place { time, is_check: self is :floor_check(_), id }, play: self }
 }
 
 pub spec fn is_in_order<Play: Any>(events: [Event<Play>]) -> Bool {

@@ -1,6 +1,6 @@
 // Generated games, for the tests that compare the program with the model.
 import random { Rng }
-import ./model { FloorPut, ShotPut, Starters, Step, SubPut }
+import ./model { FloorPut, ShotPut, Starters, Step, SubstitutionPut }
 import ./run_model { Cue, Outcome, Plan }
 
 pub data Game { starters: Starters, steps: List<Step>, is_order_sent: Bool }
@@ -66,7 +66,13 @@ fn Cast.draw_game(self, edit rng: Rng, step_count: Size) -> Game {
     steps.push(match rng.below(12) {
       0 | 1 => :tick(min(time, @times[min(index / 6, @times.size - 1)]))
       2..=4 => :shot(ShotPut { id, time, is_home, player, points: rng.below(4) })
-      5..=7 => :sub(SubPut { id, time, is_home, leaving: player, entering: pick(edit rng, @names) })
+      5..=7 => :substitution(SubstitutionPut {
+        id,
+        time,
+        is_home,
+        leaving: player,
+        entering: pick(edit rng, @names),
+      })
       8 => :void_shot(id)
       9 => :void_sub(id)
       else => :floor(FloorPut { id, time, is_home, names: @draw_floor(edit rng) })
@@ -87,7 +93,7 @@ pub fn Game.renamed(self, new_ids: Map<Text, Text>) -> Game {
   steps = @steps.map(step => match step {
     :tick(time) => Step.tick(time)
     :shot(put) => :shot(ShotPut { ..put, id: new_ids[put.id] })
-    :sub(put) => :sub(SubPut { ..put, id: new_ids[put.id] })
+    :substitution(put) => :substitution(SubstitutionPut { ..put, id: new_ids[put.id] })
     :floor(put) => :floor(FloorPut { ..put, id: new_ids[put.id] })
     :void_shot(id) => :void_shot(new_ids[id])
     :void_sub(id) => :void_sub(new_ids[id])

@@ -1,6 +1,6 @@
 import ./game { Event, FloorCheck, Place, Substitution, Team }
 import ./games { Game }
-import ./model { FloorPut, Model, ShotPut, Step, SubPut }
+import ./model { FloorPut, Model, ShotPut, Step, SubstitutionPut }
 
 fn team(is_home: Bool) -> Team {
   if is_home { :home } else { :away }
@@ -13,13 +13,13 @@ fn message_of(step: Step) -> (Feed, Message) {
       play = Shot { team: team(put.is_home), player: put.player, points: put.points }
       (:shot, :shot(:put(Event { place: Place { time: put.time, id: put.id }, play })))
     }
-    :sub(put) => {
+    :substitution(put) => {
       play = Substitution { team: team(put.is_home), leaving: put.leaving, entering: put.entering }
-      (:sub, :move(:put(Move.swap(play).event(put.time, put.id))))
+      (:sub, :move(:put(Move.substitution(play).event(put.time, put.id))))
     }
     :floor(put) => {
       play = FloorCheck(team(put.is_home), put.names)
-      (:sub, :move(:put(Move.check(play).event(put.time, put.id))))
+      (:sub, :move(:put(Move.floor_check(play).event(put.time, put.id))))
     }
     :void_shot(id) => (:shot, :shot(:void(id)))
     :void_sub(id) => (:sub, :move(:void(id)))
@@ -56,7 +56,7 @@ type Worth = Int where 0 <= it <= 3
 type SmallStep =
   | tick(Second)
   | shot(Id, Second, Bool, Name, Worth)
-  | sub(Id, Second, Bool, Name, Name)
+  | substitution(Id, Second, Bool, Name, Name)
   | floor(Id, Second, Bool, Name, Name)
   | void_shot(Id)
   | void_sub(Id)
@@ -66,8 +66,13 @@ fn SmallStep.step(self) -> Step {
     :tick(time) => :tick(time)
     :shot(id, time, is_home, player, points) =>
       :shot(ShotPut { id: id.name, time, is_home, player: player.name, points })
-    :sub(id, time, is_home, leaving, entering) =>
-      :sub(SubPut { id: id.name, time, is_home, leaving: leaving.name, entering: entering.name })
+    :substitution(id, time, is_home, leaving, entering) => :substitution(SubstitutionPut {
+      id: id.name,
+      time,
+      is_home,
+      leaving: leaving.name,
+      entering: entering.name,
+    })
     :floor(id, time, is_home, first, second) => {
       names: List<Text> = if first == second { [first.name] } else { [first.name, second.name] }
       :floor(FloorPut { id: id.name, time, is_home, names })

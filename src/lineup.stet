@@ -46,11 +46,13 @@ pub fn judge_check(lineup: [Text], players: [Text]) -> Verdict {
 
 fn lineup_after(lineup: Lineup, move: Move) -> Lineup {
   match move {
-    :swap(sub) => match take substitute(lineup, sub.leaving, sub.entering) {
+    :substitution(substitution) => match take substitute(
+      lineup, substitution.leaving, substitution.entering,
+    ) {
       (:allowed, names) => Frozen.of(names.sorted())
       (:refused, _) => lineup
     }
-    :check(check) => match judge_check(lineup, check.players) {
+    :floor_check(check) => match judge_check(lineup, check.players) {
       :allowed => check.players
       :refused => lineup
     }
@@ -84,9 +86,9 @@ pub spec fn Lineups.follow(self, before: Lineups, move: Move) -> Bool {
       @of(team).has(name)
         == if team == rules.team_of(move) and rules.takes_effect(before.of(team), move) {
           match move {
-            :swap(sub) =>
-              name == sub.entering or (name != sub.leaving and before.of(team).has(name))
-            :check(check) => check.players.has(name)
+            :substitution(substitution) => name == substitution.entering
+              or (name != substitution.leaving and before.of(team).has(name))
+            :floor_check(check) => check.players.has(name)
           }
         } else {
           before.of(team).has(name)
@@ -122,8 +124,9 @@ pub fn Lineups.judge(self, move: Move) -> Verdict {
   claim (result == :allowed) == rules.takes_effect(@of(rules.team_of(move)), move)
 
   match move {
-    :swap(sub) => substitute(@names(sub.team), sub.leaving, sub.entering).0
-    :check(check) => judge_check(@names(check.team), check.players)
+    :substitution(substitution) =>
+      substitute(@names(substitution.team), substitution.leaving, substitution.entering).0
+    :floor_check(check) => judge_check(@names(check.team), check.players)
   }
 }
 
@@ -138,7 +141,7 @@ pub fn Lineups.after(self, move: Move) -> Lineups {
 }
 
 test "lineups are equal if they have the same players" {
-  sub = Substitution { team: :home, leaving: "a", entering: "c" }
-  swapped = Lineups(["a", "b"], ["a", "y"]).after(:swap(sub))
-  expect swapped == Lineups(["b", "c"], ["y", "a"])
+  substitution = Substitution { team: :home, leaving: "a", entering: "c" }
+  substituted = Lineups(["a", "b"], ["a", "y"]).after(:substitution(substitution))
+  expect substituted == Lineups(["b", "c"], ["y", "a"])
 }

@@ -3,23 +3,23 @@
 
 pub data Starters { home: List<Text>, away: List<Text> }
 pub data ShotPut { id: Text, time: Int, is_home: Bool, player: Text, points: Int }
-pub data SubPut { id: Text, time: Int, is_home: Bool, leaving: Text, entering: Text }
+pub data SubstitutionPut { id: Text, time: Int, is_home: Bool, leaving: Text, entering: Text }
 pub data FloorPut { id: Text, time: Int, is_home: Bool, names: List<Text> }
 
 pub type Step =
   | tick(Int)
   | shot(ShotPut)
-  | sub(SubPut)
+  | substitution(SubstitutionPut)
   | floor(FloorPut)
   | void_shot(Text)
   | void_sub(Text)
 
-type Item = shot(ShotPut) | sub(SubPut) | floor(FloorPut)
+type Item = shot(ShotPut) | substitution(SubstitutionPut) | floor(FloorPut)
 
 fn Item.key(self) -> (Text, Text) {
   match self {
     :shot(shot) => ("shot", shot.id)
-    :sub(sub) => ("sub", sub.id)
+    :substitution(substitution) => ("sub", substitution.id)
     :floor(floor) => ("sub", floor.id)
   }
 }
@@ -27,15 +27,15 @@ fn Item.key(self) -> (Text, Text) {
 fn Item.time(self) -> Int {
   match self {
     :shot(shot) => shot.time
-    :sub(sub) => sub.time
+    :substitution(substitution) => substitution.time
     :floor(floor) => floor.time
   }
 }
 
 table Item.rank(self) -> Int {
-  :shot(_)  => 1
-  :sub(_)   => 2
-  :floor(_) => 3
+  :shot(_)         => 1
+  :substitution(_) => 2
+  :floor(_)        => 3
 }
 
 pub fn letter(is_home: Bool) -> Text {
@@ -67,7 +67,7 @@ pub fn Model.handle(edit self, step: Step) -> Text {
       @highest_tick = max(@highest_tick, time)
     }
     :shot(shot) => @put(:shot(shot))
-    :sub(sub) => @put(:sub(sub))
+    :substitution(substitution) => @put(:substitution(substitution))
     :floor(floor) => @put(:floor(floor))
     :void_shot(id) => @void(("shot", id))
     :void_sub(id) => @void(("sub", id))
@@ -180,7 +180,7 @@ pub fn Model.walk(self) -> Walk {
   for item in @book.sorted_by(each => (each.time(), each.rank(), @tiebreak(each))) {
     match item {
       :shot(shot) => walk.shoot(shot)
-      :sub(sub) => walk.swap(sub)
+      :substitution(substitution) => walk.substitute(substitution)
       :floor(floor) => walk.confirm(floor, @starters.home.size)
     }
   }
@@ -206,14 +206,14 @@ fn Walk.shoot(edit self, shot: ShotPut) {
   @rows.push((shot.id, row))
 }
 
-fn Walk.swap(edit self, sub: SubPut) {
-  team = letter(sub.is_home)
-  if @lineup(team).has(sub.leaving) and not @lineup(team).has(sub.entering) {
-    @play_until(sub.time)
-    @players[(team, sub.leaving)].is_on_floor = false
-    @players.get_or_insert((team, sub.entering), Player {}).is_on_floor = true
+fn Walk.substitute(edit self, substitution: SubstitutionPut) {
+  team = letter(substitution.is_home)
+  if @lineup(team).has(substitution.leaving) and not @lineup(team).has(substitution.entering) {
+    @play_until(substitution.time)
+    @players[(team, substitution.leaving)].is_on_floor = false
+    @players.get_or_insert((team, substitution.entering), Player {}).is_on_floor = true
   } else {
-    @skipped.push(sub.id)
+    @skipped.push(substitution.id)
   }
 }
 
@@ -288,7 +288,7 @@ pub fn Step.words(self) -> (Text, Text) {
   match self {
     :tick(time) => ("clock", "tick {time}")
     :shot(s) => ("shot", "put {s.id} {s.time} {letter(s.is_home)} {s.player} {s.points}")
-    :sub(s) => ("sub", "put {s.id} {s.time} {letter(s.is_home)} {s.leaving} {s.entering}")
+    :substitution(s) => ("sub", "put {s.id} {s.time} {letter(s.is_home)} {s.leaving} {s.entering}")
     :floor(f) => ("sub", "floor {f.id} {f.time} {letter(f.is_home)} {f.names.join(" ")}")
     :void_shot(id) => ("shot", "void {id}")
     :void_sub(id) => ("sub", "void {id}")

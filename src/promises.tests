@@ -164,9 +164,14 @@ fn model_of_book(run: Run, game: Game) -> Model {
   for event in run.joiner.book.moves.events() {
     (id, time, is_home) = (event.place.id, event.place.time, event.play.team() is :home)
     _ = plain.handle(match event.play {
-      :swap(sub) =>
-        :sub(model.SubPut { id, time, is_home, leaving: sub.leaving, entering: sub.entering })
-      :check(check) => :floor(model.FloorPut { id, time, is_home, names: check.players })
+      :substitution(substitution) => :substitution(model.SubstitutionPut {
+        id,
+        time,
+        is_home,
+        leaving: substitution.leaving,
+        entering: substitution.entering,
+      })
+      :floor_check(check) => :floor(model.FloorPut { id, time, is_home, names: check.players })
     })
   }
 

@@ -5,16 +5,17 @@ import ./tally { Happening }
 
 pub spec fn team_of(move: Move) -> Team {
   match move {
-    :swap(sub) => sub.team
-    :check(check) => check.team
+    :substitution(substitution) => substitution.team
+    :floor_check(check) => check.team
   }
 }
 
 // `floor` is as large as the team's starters, as `floor_after` claims.
 pub spec fn takes_effect(floor: [Text], move: Move) -> Bool {
   match move {
-    :swap(sub) => floor.has(sub.leaving) and not floor.has(sub.entering)
-    :check(check) => check.players.size == floor.size
+    :substitution(substitution) =>
+      floor.has(substitution.leaving) and not floor.has(substitution.entering)
+    :floor_check(check) => check.players.size == floor.size
   }
 }
 
@@ -26,8 +27,9 @@ pub spec fn floor_after(starters: [Text], team: Team, moves: [Event<Move>]) -> [
   floor = floor_after(starters, team, moves[..moves.size - 1])
   if team_of(last.play) != team or not takes_effect(floor, last.play) { return floor }
   match last.play {
-    :swap(sub) => floor.map(name => if name == sub.leaving { sub.entering } else { name })
-    :check(check) => check.players
+    :substitution(substitution) =>
+      floor.map(name => if name == substitution.leaving { substitution.entering } else { name })
+    :floor_check(check) => check.players
   }
 }
 
@@ -42,7 +44,7 @@ pub proof fn check_forgets_the_past(
   team: Team,
 ) {
   require rest.size > 0
-    and rest[0].play is :check(check)
+    and rest[0].play is :floor_check(check)
     and check.team == team
     and check.players.size == starters.size
   require other_starters.size == starters.size
@@ -151,8 +153,8 @@ pub spec fn plus_minus(starters: [Text], team: Team, name: Text, game: [Happenin
 
 spec fn brings_in(move: Move, name: Text) -> Bool {
   match move {
-    :swap(sub) => sub.entering == name
-    :check(check) => check.players.has(name)
+    :substitution(substitution) => substitution.entering == name
+    :floor_check(check) => check.players.has(name)
   }
 }
 

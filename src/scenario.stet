@@ -147,11 +147,11 @@ fn parse_message(feed: Feed, fields: [Str]) -> Message {
         entering: parse_name(entering),
       }
 
-      :move(:put(Move.swap(play).event(parse_time(time), parse_name(id))))
+      :move(:put(Move.substitution(play).event(parse_time(time), parse_name(id))))
     }
     (:sub, ["floor", id, time, team, ..]) => {
       play = FloorCheck(parse_team(team), parse_lineup(fields[4..]))
-      :move(:put(Move.check(play).event(parse_time(time), parse_name(id))))
+      :move(:put(Move.floor_check(play).event(parse_time(time), parse_name(id))))
     }
     (:shot, ["void", id]) => :shot(:void(parse_name(id)))
     (:sub, ["void", id]) => :move(:void(parse_name(id)))

@@ -35,14 +35,14 @@ test "each feed gets its own steps, in file order" {
     play: Shot { team: :away, player: "p", points: 3 },
   }
 
-  sub = Event {
+  substitution = Event {
     place: Place { time: 0, id: "u" },
-    play: Move.swap(Substitution { team: :home, leaving: "a", entering: "b" }),
+    play: Move.substitution(Substitution { team: :home, leaving: "a", entering: "b" }),
   }
 
   with Cues = copy scenario.script {
     expect Cues.next_step(:shot) == Step { delay: 1ms, outcome: :message(:shot(:put(shot))) }
-    expect Cues.next_step(:sub) == Step { delay: 2ms, outcome: :message(:move(:put(sub))) }
+    expect Cues.next_step(:sub) == Step { delay: 2ms, outcome: :message(:move(:put(substitution))) }
     expect Cues.next_step(:clock) == Step { delay: 3ms, outcome: :message(:tick(7)) }
     expect Cues.next_step(:shot) == Step { delay: 4ms, outcome: :message(:shot(:void("s"))) }
     expect Cues.next_step(:sub) == Step { delay: 5ms, outcome: :message(:move(:void("u"))) }

@@ -99,27 +99,32 @@ fn Side.credit(edit self, player: Text, lead: Int) {
   @players.get_or_insert(player, Figures {}).plus_minus += lead
 }
 
-fn Side.substitute(edit self, sub: Substitution, lead: Int) -> Verdict {
-  claim (result == :allowed) == rules.takes_effect(old @floor, :swap(sub))
+fn Side.substitute(edit self, substitution: Substitution, lead: Int) -> Verdict {
+  claim (result == :allowed) == rules.takes_effect(old @floor, :substitution(substitution))
   claim if result == :refused { identical(self, old self) }
   claim if result == :allowed {
-    @floor == (old @floor).map(name => if name == sub.leaving { sub.entering } else { name })
+    @floor == (old @floor).map(name => if name == substitution.leaving {
+      substitution.entering
+    } else {
+      name
+    })
   }
 
   claim if is_distinct(old @floor) { is_distinct(@floor) }
   claim total_points(@players) == total_points(old @players)
   claim total_plus_minus(@players) == total_plus_minus(old @players)
   claim every name: Text {
-    @lists(name) == ((old self).lists(name) or (result == :allowed and name == sub.entering))
+    @lists(name)
+        == ((old self).lists(name) or (result == :allowed and name == substitution.entering))
       and points_of(@players, name) == points_of(old @players, name)
       and @plus_minus(name, lead) == (old self).plus_minus(name, lead)
   }
 
-  (verdict, floor) = lineup.substitute(@floor, sub.leaving, sub.entering)
+  (verdict, floor) = lineup.substitute(@floor, substitution.leaving, substitution.entering)
   if verdict is :allowed {
     @floor = Frozen.of(floor)
-    @credit(sub.leaving, lead)
-    @credit(sub.entering, -lead)
+    @credit(substitution.leaving, lead)
+    @credit(substitution.entering, -lead)
   }
 
   verdict
@@ -154,7 +159,7 @@ fn Side.credit_floor(edit self, lead: Int) {
 }
 
 fn Side.check(edit self, check: FloorCheck, lead: Int) -> Verdict {
-  claim (result == :allowed) == rules.takes_effect(old @floor, :check(check))
+  claim (result == :allowed) == rules.takes_effect(old @floor, :floor_check(check))
   claim if result == :refused { identical(self, old self) } else { @floor == check.players }
   claim total_points(@players) == total_points(old @players)
   claim total_plus_minus(@players) == total_plus_minus(old @players)
@@ -178,8 +183,8 @@ fn Side.check(edit self, check: FloorCheck, lead: Int) -> Verdict {
 
 fn Side.apply(edit self, move: Move, lead: Int) -> Verdict {
   match move {
-    :swap(sub) => @substitute(sub, lead)
-    :check(check) => @check(check, lead)
+    :substitution(substitution) => @substitute(substitution, lead)
+    :floor_check(check) => @check(check, lead)
   }
 }
 

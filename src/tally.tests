@@ -4,8 +4,8 @@ fn shot(team: Team, player: Text, points: Points) -> Happening {
   :shot(Event { place: Place { time: 0, id: "s" }, play: Shot { team, player, points } })
 }
 
-fn sub(id: Text, team: Team, leaving: Text, entering: Text) -> Happening {
-  :move(Move.swap(Substitution { team, leaving, entering }).event(0, id))
+fn substitution(id: Text, team: Team, leaving: Text, entering: Text) -> Happening {
+  :move(Move.substitution(Substitution { team, leaving, entering }).event(0, id))
 }
 
 fn players(rows: [(Text, Int, Int)]) -> Players {
@@ -24,9 +24,9 @@ test "plus-minus counts only the shots made while a player is on the floor" {
     ["x", "y"],
     [
       shot(:home, "a", 2),
-      sub("u1", :home, "a", "c"),
+      substitution("u1", :home, "a", "c"),
       shot(:away, "x", 3),
-      sub("u2", :home, "b", "a"),
+      substitution("u2", :home, "b", "a"),
       shot(:home, "c", 1),
     ],
   )
@@ -37,7 +37,11 @@ test "plus-minus counts only the shots made while a player is on the floor" {
 }
 
 test "a shooter off the floor is listed, and a refused substitute isn't" {
-  box = tally(["a"], ["a"], [sub("u1", :home, "z", "c"), shot(:away, "q", 0), shot(:away, "r", 2)])
+  box = tally(
+    ["a"],
+    ["a"],
+    [substitution("u1", :home, "z", "c"), shot(:away, "q", 0), shot(:away, "r", 2)],
+  )
   expect box.skipped == ["u1"]
   expect box.home == players([("a", 0, -2)])
   expect box.away == players([("a", 0, 2), ("q", 0, 0), ("r", 2, 0)])

@@ -10,8 +10,9 @@ proof fn floor_follows(starters: [Text], team: Team, moves: [Event<Move>]) {
     rules.floor_after(starters, team, moves).has(name)
       == if team == rules.team_of(move) and rules.takes_effect(before, move) {
         match move {
-          :swap(sub) => name == sub.entering or (name != sub.leaving and before.has(name))
-          :check(check) => check.players.has(name)
+          :substitution(substitution) =>
+            name == substitution.entering or (name != substitution.leaving and before.has(name))
+          :floor_check(check) => check.players.has(name)
         }
       } else {
         before.has(name)

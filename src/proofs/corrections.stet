@@ -12,7 +12,7 @@ proof fn compares_lineups(book: Book, index: Int) {
   spec after = timeline.state_ahead_of(all, index + 1) else book.starters
   claim Correction { place: all[index].key, team, before, after }.describes(book, index)
   claim is_changing_check(book, index)
-    == (all[index].value.play is :check(_) and before.of(team) != after.of(team))
+    == (all[index].value.play is :floor_check(_) and before.of(team) != after.of(team))
 
   lineups_are_true(book, index, team)
   lineups_are_true(book, index + 1, team)
