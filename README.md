@@ -90,7 +90,7 @@ such a message, and that floor checks and substitutions are marked as what they 
 - **Substitutions (P2), in `lineup`.** One is allowed exactly when OUT is on the floor for its team
   and IN isn't, and then IN takes OUT's place. A refusal changes nothing. The two lineups are always
   of one size, and sorted, with no name twice.
-- **Floor checks (R8, P7), in `lineup`, `rules` and `corrections`.** One takes effect exactly when
+- **Floor checks (R8, P7), in `lineup`, `rules` and `changing_checks`.** One takes effect exactly when
   it names as many players as started, and the team's lineup is then those players. From there on,
   that lineup depends on nothing earlier. A check comes after the shots and substitutions of its
   second. The checks found for `CHANGED` are just those that changed who is on the floor, in game
@@ -177,9 +177,8 @@ Each real wait runs about 0.2 ms over, so 2,000 steps of 1 ms take about 2.4 s.
 `readers` makes the calls and the writes, and `run` and `health` decide when to call. `joiner` has
 `ordering` give each event its turn, and takes it through a `buffer` into the `book`, which keeps a
 `timeline` for each feed. `log` words the rows that changed. `summary` prints the `tally`, in
-`pages` of players, the `corrections` that floor checks made, and the `minutes`. In the code, a move
-is a substitution or a floor check. A `Turn` in `run` and `readers` is a feed's turn to be called,
-and has nothing to do with an event's.
+`pages` of players, the `changing_checks`, and the `minutes`. In the code, a move
+is a substitution or a floor check.
 
 `rules` has R8, R12 and R13 in the spec's words, for the claims, and src/proofs/ has the lemmas. The
 tests' models are model.tests and run_model.tests, and games.tests generates their input.

@@ -4,7 +4,7 @@
 import queue
 import tasks
 import ./feeds { Feed, Feeds, Operator }
-import ./run { News, Run, Turn }
+import ./run { Grant, News, Run }
 
 type Notice = news(News) | lines_written
 
@@ -17,18 +17,18 @@ shared port Outbox = queue.Queue<Text> { handle }
 fn inbox(take request: queue.Request<Notice>) -> queue.Response<Notice> { Inbox.handle(request) }
 fn outbox(take request: queue.Request<Text>) -> queue.Response<Text> { Outbox.handle(request) }
 
-const turn_given = tasks.Notify.new().core_local()  // The thread for signals never waits on it.
+const call_granted = tasks.Notify.new().core_local()  // The thread for signals never waits on it.
 
-shared port Turns = TurnBoard { give, next }
+shared port Grants = GrantBoard { give, next }
 
-type TurnBoard { pauses: Map<Feed, Duration> = Map() }
+type GrantBoard { pauses: Map<Feed, Duration> = Map() }
 
-fn TurnBoard.give(edit self, turn: Turn) {
-  @pauses[turn.feed] = turn.pause
-  turn_given.wake_all()
+fn GrantBoard.give(edit self, grant: Grant) {
+  @pauses[grant.feed] = grant.pause
+  call_granted.wake_all()
 }
 
-fn TurnBoard.next(edit self, feed: Feed) -> Duration? { @pauses.swap_remove(feed) }
+fn GrantBoard.next(edit self, feed: Feed) -> Duration? { @pauses.swap_remove(feed) }
 
 // Plays the run to its end, passing on log lines as they're decided. Every call and pause is
 // canceled when the run ends or a write fails. Returns once all the lines are written.
@@ -36,7 +36,7 @@ pub fn follow<E>(edit run: Run, write: concurrent fn(Str) fails E) {
   timeout = run.policy.timeout
   with Inbox = queue.Queue<Notice>.new(queue_capacity),
       Outbox = queue.Queue<Text>.new(queue_capacity),
-      Turns = TurnBoard {} {
+      Grants = GrantBoard {} {
     _ = tasks.all(
       () => {
         tasks.cancel_when(() => direct(edit run), () => make_calls(timeout))
@@ -53,7 +53,7 @@ fn direct(edit run: Run) {
     // Slow output pauses the feeds, or unwritten lines could fill the memory.
     if writes_waiting == 0 {
       for feed in Feed.all {
-        if run.start_turn(feed) is some(turn) { Turns.give(turn) }
+        if run.grant_call(feed) is some(grant) { Grants.give(grant) }
       }
     }
 
@@ -84,7 +84,7 @@ fn make_calls(timeout: Duration) {
 
 // Goes on until it's canceled.
 fn read_feed(feed: Feed, timeout: Duration) {
-  while turn_given.wait_for_item(() => Turns.next(feed)) is :ok(pause) {
+  while call_granted.wait_for_item(() => Grants.next(feed)) is :ok(pause) {
     if pause > 0s and tasks.sleep(pause) is not :woke { return }
     answer = tasks.limit_waits(timeout, () => Feeds.read(feed))
     if tasks.is_canceled() { return }  // The run is over, so this isn't a failure (R11).

@@ -8,19 +8,19 @@ import ./joiner { Joiner }
 // How a call ended.
 pub type News = answer(Feed, Message) | failure(Feed) | stop
 
-// A reader's leave to make one call, after a pause.
-pub data Turn { feed: Feed, pause: Duration }
+// A reader's leave to make one call, after a pause (R1).
+pub data Grant { feed: Feed, pause: Duration }
 
 pub type Run {
   pub readonly joiner: Joiner,
   pub readonly policy: Policy,
   healths: [Health; 3],  // In the order of Feed.
-  has_turn: [Bool; 3] = [false; 3],
+  has_grant: [Bool; 3] = [false; 3],
   is_stopped: Bool = false,
 }
   // A feed is only called while it's live and has room, and it keeps that room until it answers.
   claim every feed: Feed {
-    if @has_turn[Int(feed)] {
+    if @has_grant[Int(feed)] {
       @healths[Int(feed)].state == :live and @joiner.has_room(feed)
     }
   }
@@ -60,35 +60,35 @@ pub fn Run.is_over(self) -> Bool {
   @is_stopped or @health(:clock).state is :down or @healths.all(each => each.state is not :live)
 }
 
-// Returns none if the feed isn't to be called now. A turn lasts until its news is handled.
-pub fn Run.start_turn(edit self, feed: Feed) -> Turn? {
-  claim (result is not none) == (not old @has_turn[Int(feed)] and (old self).may_call(feed))
+// Returns none if the feed isn't to be called now. A grant lasts until its news is handled.
+pub fn Run.grant_call(edit self, feed: Feed) -> Grant? {
+  claim (result is not none) == (not old @has_grant[Int(feed)] and (old self).may_call(feed))
 
-  if @has_turn[Int(feed)] or @health(feed).state is not :live or not @joiner.has_room(feed) {
+  if @has_grant[Int(feed)] or @health(feed).state is not :live or not @joiner.has_room(feed) {
     return none
   }
 
-  @has_turn[Int(feed)] = true
-  Turn { feed, pause: @health(feed).pause_before_call(@policy) }
+  @has_grant[Int(feed)] = true
+  Grant { feed, pause: @health(feed).pause_before_call(@policy) }
 }
 
 // Returns the log lines that the news decides.
 pub fn Run.handle(edit self, take news: News) -> Text {
   // News comes from other tasks through a queue, which a proof can't follow.
   require match news {
-    :answer(feed, message) => @has_turn[Int(feed)] and feed.can_send(message)
-    :failure(feed) => @has_turn[Int(feed)]
+    :answer(feed, message) => @has_grant[Int(feed)] and feed.can_send(message)
+    :failure(feed) => @has_grant[Int(feed)]
     :stop => true
   }
 
   match take news {
     :answer(feed, message) => {
-      @has_turn[Int(feed)] = false
+      @has_grant[Int(feed)] = false
       @healths[Int(feed)].record_answer(is_end: message is :end)
       return @joiner.handle(feed, message)
     }
     :failure(feed) => {
-      @has_turn[Int(feed)] = false
+      @has_grant[Int(feed)] = false
       @healths[Int(feed)].record_failure(@policy)
     }
     :stop => @is_stopped = true

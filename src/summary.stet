@@ -1,7 +1,7 @@
 // The lines that follow the log, however the run ends.
 import parallel
 import ./book { Book }
-import ./corrections
+import ./changing_checks
 import ./feeds { Feed }
 import ./game { Event, Team }
 import ./health { State }
@@ -72,7 +72,7 @@ fn held_lines<Play>(feed: Feed, waiting: [Event<Play>]) -> Text {
 fn changed_parts(book: Book) -> List<Text> {
   proved require book.is_right()
 
-  found = corrections.find(book)
+  found = changing_checks.find(book)
   parallel.map(found.chunks(changes_per_part).list(), changes => {
     var lines = ""
     for each in changes {

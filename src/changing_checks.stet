@@ -1,5 +1,5 @@
 // The floor checks that changed a lineup, and how.
-part proofs/corrections
+part proofs/changing_checks
 
 import ./book { Book, lineups_are_true }
 import ./game { Place, Team }
@@ -8,7 +8,7 @@ import ./rules
 import ./timeline
 
 // It shares the book's lineups, since copying their names could delay the summary past P6's limit.
-pub data Correction { place: Place, team: Team, before: Frozen<Lineups>, after: Frozen<Lineups> }
+pub data ChangingCheck { place: Place, team: Team, before: Frozen<Lineups>, after: Frozen<Lineups> }
 
 // Who is on the floor for the team after the book's first `count` moves, by R8.
 pub spec fn floor(book: Book, team: Team, count: Int) -> [Text] {
@@ -27,7 +27,7 @@ pub spec fn is_changing_check(book: Book, index: Int) -> Bool {
     and not has_same_players(floor(book, check.team, index), floor(book, check.team, index + 1))
 }
 
-pub spec fn Correction.describes(self, book: Book, index: Int) -> Bool {
+pub spec fn ChangingCheck.describes(self, book: Book, index: Int) -> Bool {
   event = book.moves.listed_events().get(index) else return false
   @place == event.place
     and @team == rules.team_of(event.play)
@@ -38,29 +38,28 @@ pub spec fn Correction.describes(self, book: Book, index: Int) -> Bool {
 }
 
 // These are just the floor checks among the first `count` moves that changed a lineup, in order.
-pub spec fn are_corrections(found: [Correction], book: Book, count: Int) -> Bool {
+pub spec fn are_changing_checks(found: [ChangingCheck], book: Book, count: Int) -> Bool {
   indexes = range_list(0, count).filter(index => is_changing_check(book, index))
-  found.size == indexes.size
-    and every i, correction in found { correction.describes(book, indexes[i]) }
+  found.size == indexes.size and every i, check in found { check.describes(book, indexes[i]) }
 }
 
-pub fn find(book: Book) -> List<Correction> {
+pub fn find(book: Book) -> List<ChangingCheck> {
   proved require book.is_right()
   spec all = book.moves.entries.entries()
-  claim are_corrections(result, book, all.size)
+  claim are_changing_checks(result, book, all.size)
 
-  var found = List<Correction>(), before = book.starters
+  var found = List<ChangingCheck>(), before = book.starters
   spec var done = 0
   for entry in book.moves.entries.iter() {
     invariant 0 <= done <= all.size and identical(_rest.entries(), all[done..])
     invariant before == (timeline.state_ahead_of(all, done) else book.starters)
-    invariant are_corrections(found, book, done)
+    invariant are_changing_checks(found, book, done)
 
     proof compares_lineups(book, done)
     after = entry.value.state else panic("the book is settled")
     if entry.value.play is :floor_check(check)
         and after.names(check.team) != before.names(check.team) {
-      found.push(Correction { place: entry.key, team: check.team, before, after })
+      found.push(ChangingCheck { place: entry.key, team: check.team, before, after })
     }
 
     before = after
@@ -70,7 +69,7 @@ pub fn find(book: Book) -> List<Correction> {
   found
 }
 
-pub fn Correction.left(self) -> List<Str> {
+pub fn ChangingCheck.left(self) -> List<Str> {
   claim every name: Text {
     result.has(name) == (@before.of(@team).has(name) and not @after.of(@team).has(name))
   }
@@ -78,7 +77,7 @@ pub fn Correction.left(self) -> List<Str> {
   absent_from(@after.names(@team), @before.names(@team))
 }
 
-pub fn Correction.came_on(self) -> List<Str> {
+pub fn ChangingCheck.came_on(self) -> List<Str> {
   claim every name: Text {
     result.has(name) == (@after.of(@team).has(name) and not @before.of(@team).has(name))
   }

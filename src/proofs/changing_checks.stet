@@ -1,5 +1,5 @@
 // Why comparing the book's lineups finds the floor checks that changed them.
-part of corrections
+part of changing_checks
 
 // The book's lineups are sorted, so they differ just when their players do.
 proof fn compares_lineups(book: Book, index: Int) {
@@ -10,7 +10,7 @@ proof fn compares_lineups(book: Book, index: Int) {
   spec team = all[index].value.play.team()
   spec before = timeline.state_ahead_of(all, index) else book.starters
   spec after = timeline.state_ahead_of(all, index + 1) else book.starters
-  claim Correction { place: all[index].key, team, before, after }.describes(book, index)
+  claim ChangingCheck { place: all[index].key, team, before, after }.describes(book, index)
   claim is_changing_check(book, index)
     == (all[index].value.play is :floor_check(_) and before.of(team) != after.of(team))
 
