@@ -76,7 +76,7 @@ The proofs cover what happens to a message once the joiner has it, up to the row
 Reading the file, passing on its settings and messages, and writing the answers as text are only
 tested. The proofs don't rule out a panic or a hang, and they assume that a score fits in 64 bits.
 They also rest on a check at run time of every answer: that its feed was being called and may send
-such a message, and that floor checks and substitutions are marked as what they are.
+such a message.
 
 - **Waiting (P1, R3 to R6), in `buffer` and `joiner`.** Each waiting event is either released or
   kept, and is released exactly when its T is at or below the watermark. The watermark follows the

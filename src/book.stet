@@ -2,7 +2,7 @@
 part proofs/book, proofs/agreement
 
 import sorted
-import ./game { Event, GameTime, Place, Score, Shot, Move, Team }
+import ./game { Event, GameTime, Place, Score, Shot, Move, Team, start_of }
 import ./lineup { Lineups }
 import ./rules
 import ./tally { BoxScore, Happening }
@@ -48,7 +48,7 @@ pub spec fn is_right_row(
   entry = shots.entries().get(index) else return false
   row = entry.value.state else return false
   before = state_ahead_of(shots.entries(), index)?.score else Score {}
-  row.time == entry.key.time
+  row.time == entry.key.slot.time
     and row.shot == entry.value.play
     and row.score.home == before.home + (if row.shot.team == :home { row.shot.points } else { 0 })
     and row.score.away == before.away + (if row.shot.team == :away { row.shot.points } else { 0 })
@@ -56,7 +56,7 @@ pub spec fn is_right_row(
 }
 
 pub spec fn lineups_at(time: GameTime, moves: Moves, starters: Frozen<Lineups>) -> Frozen<Lineups> {
-  state_below(moves.entries(), Place { time, id: "" }) else starters
+  state_below(moves.entries(), start_of(time)) else starters
 }
 
 pub spec fn has_right_rows(shots: Shots, moves: Moves, starters: Frozen<Lineups>) -> Bool {
@@ -79,8 +79,9 @@ pub spec fn Book.is_right(self) -> Bool {
 
 // The book has a shot at this time, or a move that takes effect (R13).
 pub spec fn Book.has_play_at(self, time: Int) -> Bool {
-  (any place: Place { @shots.play_at(place) is not none and place.time == time })
-    or any i, move in @moves.listed_events() { move.place.time == time and @takes_effect_at(i) }
+  (any place: Place {
+    @shots.play_at(place) is not none and place.slot.time == time
+  }) or any i, move in @moves.listed_events() { move.time == time and @takes_effect_at(i) }
 }
 
 pub spec fn Book.takes_effect_at(self, index: Int) -> Bool {
@@ -91,8 +92,8 @@ pub spec fn Book.takes_effect_at(self, index: Int) -> Bool {
 pub spec fn Book.is_last_move_time(self, time: Int, count: Int) -> Bool {
   moves = @moves.listed_events()
   0 <= count <= moves.size
-    and (every i in 0..count { moves[i].place.time <= time or not @takes_effect_at(i) })
-    and (time == 0 or any i in 0..count { moves[i].place.time == time and @takes_effect_at(i) })
+    and (every i in 0..count { moves[i].time <= time or not @takes_effect_at(i) })
+    and (time == 0 or any i in 0..count { moves[i].time == time and @takes_effect_at(i) })
 }
 
 pub spec fn Book.has_nothing_to_walk(self) -> Bool {
@@ -104,7 +105,7 @@ pub spec fn Book.has_true_row(self, index: Int) -> Bool {
   shots = @shots.listed_events()
   shot = shots.get(index) else return false
   row = @shots.entries.entries()[index].value.state else return false
-  row.time == shot.place.time
+  row.time == shot.time
     and row.shot == shot.play
     and row.score.home == rules.score(:home, shots[..index + 1])
     and row.score.away == rules.score(:away, shots[..index + 1])
@@ -156,9 +157,6 @@ pub fn Book.new(take starters: Lineups) -> Book {
   Book { starters: Frozen.of(starters), shots: Timeline.new(), moves: Timeline.new() }
 }
 
-// A place before every event at this time, since no ID is empty.
-fn start_of(time: GameTime) -> Place { Place { time, id: "" } }
-
 // Brings the rows up to date with the events that were put and removed. Returns the rows that are
 // new or different, in game order.
 pub fn Book.settle(edit self) -> List<(Place, Row)> {
@@ -176,10 +174,10 @@ pub fn Book.settle(edit self) -> List<(Place, Row)> {
   @settle_lineups()
   spec marked = @shots
   changes = @shots.settle((previous, place, shot) => Row {
-    time: place.time,
+    time: place.slot.time,
     shot,
     score: (previous?.score else Score {}).after(shot),
-    lineups: timeline.state_before(@moves.entries, start_of(place.time)) else @starters,
+    lineups: timeline.state_before(@moves.entries, start_of(place.slot.time)) else @starters,
   })
 
   proof rows_are_right(
@@ -204,16 +202,16 @@ fn Book.settle_lineups(edit self) {
   claim @moves.unsettled.is_empty()
   claim if (old self).has_nothing_to_walk() { @has_nothing_to_walk() }
 
-  edited = @moves.unsettled.map(place => place.time)
+  edited = @moves.unsettled.map(place => place.slot.time)
   changed = @moves
     .settle((previous, _, move) => Frozen.of((previous else @starters).after(move)))
-    .map(((place, _)) => place.time)
+    .map(((place, _)) => place.slot.time)
 
   proof lineups_are_right(old @moves, @moves.entries, @starters, @moves.entries.entries().size)
   prove every place: Place {
     state_at(@moves.entries, place) == state_at((old @moves).settled, place)
-      or edited.has(place.time)
-      or changed.has(place.time)
+      or edited.has(place.slot.time)
+      or changed.has(place.slot.time)
   }
 
   // Shots come before the moves of their second, so only later ones are affected.
@@ -222,7 +220,7 @@ fn Book.settle_lineups(edit self) {
     invariant identical(@shots.entries, (old @shots).entries)
       and identical(@shots.settled, (old @shots).settled)
     invariant every done in times[..at] {
-      done == game.max_time or @shots.unsettled.has(Place { time: done + 1, id: "" })
+      done == game.max_time or @shots.unsettled.has(start_of(done + 1))
     }
 
     if GameTime.of(time + 1) is some(next) { @shots.unsettle(start_of(next)) }
@@ -253,7 +251,7 @@ pub fn Book.last_move_time(self) -> GameTime {
     invariant @is_last_move_time(time, done)
 
     proof lineups_are_true(self, done, rules.team_of(entry.value.play))
-    if before.judge(entry.value.play) is :allowed { time = entry.key.time }
+    if before.judge(entry.value.play) is :allowed { time = entry.key.slot.time }
     before = entry.value.state else panic("the book is settled")
     spec done += 1
   }
@@ -272,7 +270,7 @@ fn Book.in_game_order(self) -> List<Happening> {
   for at, shot in take shots {
     invariant is_merged(happenings, @shots.listed_events(), at, moves, next_move)
 
-    while moves.get(next_move) is some(move) and move.place.time < shot.place.time {
+    while moves.get(next_move) is some(move) and move.slot() < shot.slot() {
       invariant is_merged(happenings, @shots.listed_events(), at, moves, next_move)
 
       happenings.push(:move(move))

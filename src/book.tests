@@ -3,15 +3,16 @@ import ./tally { Figures }
 
 fn Book.shoot(edit self, id: Text, time: GameTime) {
   play = Shot { team: :home, player: "a", points: 2 }
-  @shots.put(Event { place: Place { time, id }, play })
+  @shots.put(Event { time, id, play })
 }
 
 fn Book.substitute(edit self, id: Text, time: GameTime, leaving: Text, entering: Text) {
-  @moves.put(Move.substitution(Substitution { team: :home, leaving, entering }).event(time, id))
+  play = Move.substitution(Substitution { team: :home, leaving, entering })
+  @moves.put(Event { time, id, play })
 }
 
 fn Book.check(edit self, id: Text, time: GameTime, players: List<Text>) {
-  @moves.put(Move.floor_check(FloorCheck(:home, players)).event(time, id))
+  @moves.put(Event { time, id, play: Move.floor_check(FloorCheck(:home, players)) })
 }
 
 // Each changed row's ID, score and home lineup.

@@ -29,7 +29,7 @@ pub spec fn is_changing_check(book: Book, index: Int) -> Bool {
 
 pub spec fn ChangingCheck.describes(self, book: Book, index: Int) -> Bool {
   event = book.moves.listed_events().get(index) else return false
-  @place == event.place
+  @place == event.place()
     and @team == rules.team_of(event.play)
     and @before.is_legal()
     and has_same_players(@before.of(@team), floor(book, @team, index))

@@ -8,12 +8,11 @@ pub type Change<Play> = put(Event<Play>) | void(Text)
 pub type Message = tick(GameTime) | shot(Change<Shot>) | move(Change<Move>) | end
 
 pub table Feed.can_send(self, message: Message) -> Bool {
-  _      | :end               => true
-  :clock | :tick(_)           => true
-  :shot  | :shot(_)           => true
-  :sub   | :move(:put(event)) => game.is_placed_by_kind(event)
-  :sub   | :move(:void(_))    => true
-  _      | _                  => false
+  _      | :end     => true
+  :clock | :tick(_) => true
+  :shot  | :shot(_) => true
+  :sub   | :move(_) => true
+  _      | _        => false
 }
 
 // These two ports are all that the program knows of the outside. Each call waits until it's

@@ -1,5 +1,6 @@
 // The words of the game, which all other modules share. The limits come from the spec.
 import ./lineup { Lineup, is_distinct }
+import ./rules
 
 pub const max_time = 36_000
 
@@ -10,21 +11,6 @@ pub type Points = Int where 0 <= it <= 3
 pub table Team | letter: Str {
   home         | "H"
   away         | "A"
-}
-
-// Where an event stands among those of its feed. They're ordered by time, then with floor checks
-// last, then by turn, and then by ID (R8). Without `order sent`, every turn is 0.
-pub data Place { time: GameTime, is_check: Bool = false, turn: Size = 0, id: Text }
-
-pub Place is Ordered
-
-// A place without its ID.
-pub data Slot { time: GameTime, is_check: Bool, turn: Size }
-
-pub fn Place.slot(self) -> Slot { Slot { time: @time, is_check: @is_check, turn: @turn } }
-
-pub fn Slot.place(self, take id: Text) -> Place {
-  Place { time: @time, is_check: @is_check, turn: @turn, id }
 }
 
 pub data Shot { team: Team, player: Text, points: Points }
@@ -50,23 +36,57 @@ pub fn Move.team(self) -> Team {
   }
 }
 
-// A shot or a move, as its feed reports it.
-pub data Event<Play> { place: Place, play: Play }
+// A shot or a move, as its feed reports it. Its turn is 0 unless `order sent` gives it one.
+pub data Event<Play> { time: GameTime, turn: Size = 0, id: Text, play: Play }
 
-// The place puts a floor check after the substitutions of its second, as game order does.
-pub fn is_placed_by_kind(event: Event<Move>) -> Bool {
-  event.place.is_check == (event.play is :floor_check(_))
+// Within a second, shots come first, then substitutions, and then floor checks (R8).
+pub trait Ranked { rank(self) -> u8 uses nothing }
+
+pub Shot is Ranked {
+  fn rank(self) -> u8 { 0 }
 }
 
-pub fn Move.event(take self, time: GameTime, take id: Text) -> Event<Move> {
-  claim is_placed_by_kind(result)
-
-  Event { place: Place { time, is_check: self is :floor_check(_), id }, play: self }
+pub Move is Ranked {
+  fn rank(self) -> u8 {
+    match self {
+      :substitution(_) => 1
+      :floor_check(_) => 2
+    }
+  }
 }
 
-pub spec fn is_in_order<Play: Any>(events: [Event<Play>]) -> Bool {
+// Game order is the order of places, which compare field by field. A slot is all of a place but the
+// ID, so that it can be kept and compared without a copy of that.
+pub data Slot { time: GameTime, rank: u8, turn: Size }
+pub data Place { slot: Slot, id: Text }
+
+pub Slot is Ordered
+pub Place is Ordered
+
+pub fn Event.slot<Play: Ranked>(self) -> Slot {
+  Slot { time: @time, rank: @play.rank(), turn: @turn }
+}
+
+pub fn Event.place<Play: Ranked>(self) -> Place { Place { slot: @slot(), id: @id } }
+
+// Whatever is kept by place, as the buffers and the book are, is in R8's order.
+pub proof fn places_are_in_game_order(
+  shot: Event<Shot>,
+  other_shot: Event<Shot>,
+  move: Event<Move>,
+  other_move: Event<Move>,
+) {
+  claim (shot.place() < other_shot.place()) == rules.comes_before(:shot(shot), :shot(other_shot))
+  claim (shot.place() < move.place()) == rules.comes_before(:shot(shot), :move(move))
+  claim (move.place() < other_move.place()) == rules.comes_before(:move(move), :move(other_move))
+}
+
+// A place before every event at this time, since no ID is empty.
+pub fn start_of(time: GameTime) -> Place { Place { slot: Slot { time, rank: 0, turn: 0 }, id: "" } }
+
+pub spec fn is_in_order<Play: Ranked>(events: [Event<Play>]) -> Bool {
   every j in 0..events.size {
-    every i in 0..j { events[i].place < events[j].place }
+    every i in 0..j { events[i].place() < events[j].place() }
   }
 }
 

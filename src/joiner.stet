@@ -2,7 +2,7 @@
 import ./book { Book }
 import ./buffer { Buffer, Capacity, Watermark }
 import ./feeds { Change, Feed, Message }
-import ./game { Event, GameTime, Move, Place, Shot }
+import ./game { Event, GameTime, Move, Place, Ranked, Shot }
 import ./lineup { Lineups }
 import ./log { GameLog }
 import ./ordering { Order, TurnKeeper }
@@ -28,11 +28,6 @@ pub type Joiner {
   claim is_split_at(@watermark, @waiting_shots, @book.shots)
   claim is_split_at(@watermark, @waiting_moves, @book.moves)
 
-  // The book's order of places is R8's game order.
-  claim every event: Event<Move> {
-    if @waiting_moves.events.has(event) or @book.moves.has(event) { game.is_placed_by_kind(event) }
-  }
-
   // Every event has its ID's turn, so a correction that waits has that of the event it will
   // replace.
   claim @shot_turns.order == @move_turns.order
@@ -49,21 +44,22 @@ pub type Joiner {
       and @shot_turns.order == old @shot_turns.order
   }
 
-pub spec fn is_split_at<Play, State>(
+pub spec fn is_split_at<Play: Ranked, State>(
   watermark: Int,
   waiting: Buffer<Play>,
   in_force: Timeline<Play, State>,
 ) -> Bool {
-  (every event in waiting.events { event.place.time > watermark })
-    and every place: Place { in_force.play_at(place) is none or place.time <= watermark }
+  (every event in waiting.events { event.time > watermark }) and every place: Place {
+    in_force.play_at(place) is none or place.slot.time <= watermark
+  }
 }
 
-pub spec fn has_turns_from<Play, State>(
+pub spec fn has_turns_from<Play: Ranked, State>(
   keeper: TurnKeeper,
   waiting: Buffer<Play>,
   in_force: Timeline<Play, State>,
 ) -> Bool {
-  (every event in waiting.events { keeper.agrees_with(event.place) })
+  (every event in waiting.events { keeper.agrees_with(event.place()) })
     and every place: Place { in_force.play_at(place) is none or keeper.agrees_with(place) }
 }
 
@@ -73,13 +69,13 @@ pub proof fn breaks_ties_as_set(joiner: Joiner, a: Place, b: Place) {
   require (joiner.book.shots.play_at(a) is not none and joiner.book.shots.play_at(b) is not none)
     or (joiner.book.moves.play_at(a) is not none and joiner.book.moves.play_at(b) is not none)
   claim (a < b) == match joiner.shot_turns.order {
-    :as_sent => (a.time, a.is_check, a.turn) < (b.time, b.is_check, b.turn)
-    :by_id => (a.time, a.is_check, a.id) < (b.time, b.is_check, b.id)
+    :as_sent => (a.slot.time, a.slot.rank, a.slot.turn) < (b.slot.time, b.slot.rank, b.slot.turn)
+    :by_id => (a.slot.time, a.slot.rank, a.id) < (b.slot.time, b.slot.rank, b.id)
   }
 }
 
 // R5 and R6, for a put or a void.
-pub spec fn is_applied<Play: Equal, State>(
+pub spec fn is_applied<Play: Equal + Ranked, State>(
   change: Change<Play>,
   watermark: Int,
   waited: Buffer<Play>,
@@ -89,13 +85,13 @@ pub spec fn is_applied<Play: Equal, State>(
 ) -> Bool {
   every event: Event<Play> {
     match change {
-      :put(given) if given.place.id == event.place.id => if given.place.time <= watermark {
+      :put(given) if given.id == event.id => if given.time <= watermark {
         not waiting.events.has(event) and in_force.has(event) == (event == given)
       } else {
         waiting.events.has(event) == (event == given)
           and in_force.has(event) == was_in_force.has(event)
       }
-      :void(id) if id == event.place.id => not waiting.events.has(event) and not in_force.has(event)
+      :void(id) if id == event.id => not waiting.events.has(event) and not in_force.has(event)
       else => waiting.events.has(event) == waited.events.has(event)
         and in_force.has(event) == was_in_force.has(event)
     }
@@ -103,31 +99,29 @@ pub spec fn is_applied<Play: Equal, State>(
 }
 
 // R5, for any other message: each event that's due enters the book, in place of any with its ID.
-pub spec fn is_admitted<Play: Equal, State>(
+pub spec fn is_admitted<Play: Equal + Ranked, State>(
   watermark: Int,
   waited: Buffer<Play>,
   was_in_force: Timeline<Play, State>,
   waiting: Buffer<Play>,
   in_force: Timeline<Play, State>,
 ) -> Bool {
-  due = waited.events.filter(event => event.place.time <= watermark)
-  waiting.events == waited.events.filter(event => event.place.time > watermark)
+  due = waited.events.filter(event => event.time <= watermark)
+  waiting.events == waited.events.filter(event => event.time > watermark)
     and every event: Event<Play> {
       in_force.has(event)
         == (due.has(event)
-          or (was_in_force.has(event) and every other in due { other.place.id != event.place.id }))
+          or (was_in_force.has(event) and every other in due { other.id != event.id }))
     }
 }
 
 // The change asks for what the book has already. A feed doesn't send a turn, so any will do.
-pub spec fn is_moot<Play: Equal, State>(
+pub spec fn is_moot<Play: Equal + Ranked, State>(
   change: Change<Play>,
   in_force: Timeline<Play, State>,
 ) -> Bool {
   match change {
-    :put(event) => any turn: Size {
-      in_force.play_at(Place { ..event.place, turn }) == event.play
-    }
+    :put(event) => any turn: Size { in_force.has(Event { ..event, turn }) }
     :void(id) => every entry in in_force.entries.entries() { entry.key.id != id }
   }
 }
@@ -270,7 +264,7 @@ pub fn Joiner.handle(edit self, feed: Feed, take message: Message) -> Text {
 }
 
 // Moves one feed's events that are due into the book (R5).
-fn admit_due<Play: Copy + Equal, State>(
+fn admit_due<Play: Copy + Equal + Ranked, State>(
   watermark: Watermark,
   edit waiting: Buffer<Play>,
   edit in_force: Timeline<Play, State>,
@@ -281,38 +275,37 @@ fn admit_due<Play: Copy + Equal, State>(
   claim every place: Place {
     in_force.play_at(place) is none
       or (old in_force).play_at(place) is not none
-      or any event in (old waiting).events { event.place == place }
+      or any event in (old waiting).events { event.place() == place }
   }
 
   claim if (every place: Place {
-    (old in_force).play_at(place) is none or place.time <= watermark
+    (old in_force).play_at(place) is none or place.slot.time <= watermark
   }) {
     is_split_at(watermark, waiting, in_force)
   }
 
-  spec due = waiting.events.filter(event => event.place.time <= watermark)
+  spec due = waiting.events.filter(event => event.time <= watermark)
   prove every j in 0..due.size {
-    every i in 0..j { due[i].place.id != due[j].place.id }
+    every i in 0..j { due[i].id != due[j].id }
   }
 
   for at, event in waiting.take_due(watermark) {
     invariant every place: Place {
       in_force.play_at(place) is none
-        or place.time <= watermark
+        or place.slot.time <= watermark
         or (old in_force).play_at(place) is not none
     }
 
     invariant every place: Place {
       in_force.play_at(place) is none
         or (old in_force).play_at(place) is not none
-        or any each in due { each.place == place }
+        or any each in due { each.place() == place }
     }
 
     invariant every each: Event<Play> {
       in_force.has(each)
         == (due[..at].has(each)
-          or ((old in_force).has(each)
-            and every other in due[..at] { other.place.id != each.place.id }))
+          or ((old in_force).has(each) and every other in due[..at] { other.id != each.id }))
     }
 
     in_force.put(event)
@@ -320,7 +313,7 @@ fn admit_due<Play: Copy + Equal, State>(
 }
 
 // Applies R5, R6 and R15 to one feed's events. If an ID leaves the book, returns it.
-fn apply<Play: Equal, State>(
+fn apply<Play: Equal + Ranked, State>(
   take change: Change<Play>,
   watermark: Watermark,
   edit keeper: TurnKeeper,
@@ -349,8 +342,8 @@ fn apply<Play: Equal, State>(
 
   match keeper.stamp(change) {
     :put(event) => {
-      waiting.discard(event.place.id)
-      if buffer.is_due(event.place, watermark) { in_force.put(event) } else { waiting.hold(event) }
+      waiting.discard(event.id)
+      if buffer.is_due(event.time, watermark) { in_force.put(event) } else { waiting.hold(event) }
       none
     }
     :void(id) => {

@@ -1,4 +1,4 @@
-import ./game { Event, FloorCheck, Place, Substitution, Team }
+import ./game { Event, FloorCheck, Substitution, Team }
 import ./games { Game }
 import ./model { FloorPut, Model, ShotPut, Step, SubstitutionPut }
 
@@ -11,15 +11,15 @@ fn message_of(step: Step) -> (Feed, Message) {
     :tick(time) => (:clock, :tick(time))
     :shot(put) => {
       play = Shot { team: team(put.is_home), player: put.player, points: put.points }
-      (:shot, :shot(:put(Event { place: Place { time: put.time, id: put.id }, play })))
+      (:shot, :shot(:put(Event { time: put.time, id: put.id, play })))
     }
     :substitution(put) => {
       play = Substitution { team: team(put.is_home), leaving: put.leaving, entering: put.entering }
-      (:sub, :move(:put(Move.substitution(play).event(put.time, put.id))))
+      (:sub, :move(:put(Event { time: put.time, id: put.id, play: :substitution(play) })))
     }
     :floor(put) => {
       play = FloorCheck(team(put.is_home), put.names)
-      (:sub, :move(:put(Move.floor_check(play).event(put.time, put.id))))
+      (:sub, :move(:put(Event { time: put.time, id: put.id, play: :floor_check(play) })))
     }
     :void_shot(id) => (:shot, :shot(:void(id)))
     :void_sub(id) => (:sub, :move(:void(id)))

@@ -3,7 +3,7 @@
 // Only that feed's messages have a say. Were a turn to depend on whether its event had reached the
 // book, the clock's speed could change the summary (P5).
 import ./feeds { Change }
-import ./game { Event, Place }
+import ./game { Event, Place, Ranked }
 
 // The last step of game order.
 pub type Order = by_id | as_sent
@@ -22,17 +22,16 @@ pub type TurnKeeper {
 
 // The place has its ID's turn.
 pub spec fn TurnKeeper.agrees_with(self, place: Place) -> Bool {
-  if @order is :by_id { place.turn == 0 } else { @turns.get(place.id) == place.turn }
+  if @order is :by_id { place.slot.turn == 0 } else { @turns.get(place.id) == place.slot.turn }
 }
 
 // R15: these are the turns after the feed has sent this change.
 pub spec fn TurnKeeper.follows<Play>(self, was: TurnKeeper, change: Change<Play>) -> Bool {
   @order == was.order and every id: Text {
     match change {
-      :put(event)
-        if event.place.id == id and @order is :as_sent and not was.turns.has(id) => @turns.get(id)
-            is some(turn)
-          and every _, earlier in was.turns { earlier < turn }
+      :put(event) if event.id == id and @order is :as_sent and not was.turns.has(id) => @turns.get(
+        id
+      ) is some(turn) and every _, earlier in was.turns { earlier < turn }
       :void(voided) if voided == id => not @turns.has(id)
       else => @turns.get(id) == was.turns.get(id)
     }
@@ -42,20 +41,20 @@ pub spec fn TurnKeeper.follows<Play>(self, was: TurnKeeper, change: Change<Play>
 // The change as it was sent, except that a put has its ID's turn.
 pub spec fn TurnKeeper.stamped<Play>(self, change: Change<Play>) -> Change<Play> {
   :put(event) = change else return change
-  turn = if @order is :as_sent and @turns.get(event.place.id) is some(given) { given } else { 0 }
-  :put(Event { place: Place { ..event.place, turn }, play: event.play })
+  turn = if @order is :as_sent and @turns.get(event.id) is some(given) { given } else { 0 }
+  :put(Event { ..event, turn })
 }
 
 pub fn TurnKeeper.new(order: Order) -> TurnKeeper { TurnKeeper { order } }
 
-// Takes each of the feed's changes as it's sent, and writes the turn into a put's place.
-pub fn TurnKeeper.stamp<Play>(edit self, take change: Change<Play>) -> Change<Play> {
+// Takes each of the feed's changes as it's sent, and writes the turn into a put's event.
+pub fn TurnKeeper.stamp<Play: Ranked>(edit self, take change: Change<Play>) -> Change<Play> {
   claim @follows(old self, old change)
   claim identical(result, @stamped(old change))
-  claim if result is :put(event) { @agrees_with(event.place) }
+  claim if result is :put(event) { @agrees_with(event.place()) }
 
   match edit change {
-    :put(event) => event.place.turn = @take_turn(event.place.id)
+    :put(event) => event.turn = @take_turn(event.id)
     :void(id) => _ = @turns.swap_remove(id)
   }
 

@@ -153,8 +153,8 @@ fn model_of_book(run: Run, game: Game) -> Model {
   var plain = Model(game.starters, game.is_order_sent)
   for event in run.joiner.book.shots.events() {
     _ = plain.handle(:shot(model.ShotPut {
-      id: event.place.id,
-      time: event.place.time,
+      id: event.id,
+      time: event.time,
       is_home: event.play.team is :home,
       player: event.play.player,
       points: event.play.points,
@@ -162,7 +162,7 @@ fn model_of_book(run: Run, game: Game) -> Model {
   }
 
   for event in run.joiner.book.moves.events() {
-    (id, time, is_home) = (event.place.id, event.place.time, event.play.team() is :home)
+    (id, time, is_home) = (event.id, event.time, event.play.team() is :home)
     _ = plain.handle(match event.play {
       :substitution(substitution) => :substitution(model.SubstitutionPut {
         id,

@@ -58,7 +58,7 @@ pub proof fn check_forgets_the_past(
 
 // Who is on the floor for a shot at this time. It comes before the moves of its second.
 pub spec fn floor_at(starters: [Text], team: Team, moves: [Event<Move>], time: Int) -> [Text] {
-  floor_after(starters, team, moves.filter(move => move.place.time < time))
+  floor_after(starters, team, moves.filter(move => move.time < time))
 }
 
 // A change at T counts from T, so the second that starts at T comes after the moves up to T.
@@ -89,8 +89,7 @@ pub spec fn refused_ids(home: [Text], away: [Text], moves: [Event<Move>]) -> [Te
     :away => floor_after(away, :away, earlier)
   }
 
-  refused_ids(home, away, earlier)
-    + if takes_effect(floor, last.play) { [] } else { [last.place.id] }
+  refused_ids(home, away, earlier) + if takes_effect(floor, last.play) { [] } else { [last.id] }
 }
 
 // The move at this index takes effect, whether or not it changes who is on the floor.
@@ -106,10 +105,11 @@ pub spec fn takes_effect_at(home: [Text], away: [Text], moves: [Event<Move>], in
 // Game order is by time, then shots, substitutions, floor checks, then by turn or ID.
 pub spec fn comes_before(earlier: Happening, later: Happening) -> Bool {
   match (earlier, later) {
-    (:shot(a), :shot(b)) => a.place < b.place
-    (:shot(a), :move(b)) => a.place.time <= b.place.time
-    (:move(a), :shot(b)) => a.place.time < b.place.time
-    (:move(a), :move(b)) => a.place < b.place
+    (:shot(a), :shot(b)) => (a.time, a.turn, a.id) < (b.time, b.turn, b.id)
+    (:shot(a), :move(b)) => a.time <= b.time
+    (:move(a), :shot(b)) => a.time < b.time
+    (:move(a), :move(b)) => (a.time, a.play is :floor_check(_), a.turn, a.id)
+      < (b.time, b.play is :floor_check(_), b.turn, b.id)
   }
 }
 

@@ -1,7 +1,7 @@
 // Reads and checks a scenario file.
 import ./buffer { Capacity }
 import ./feeds { Feed, Message }
-import ./game { Event, FloorCheck, GameTime, Move, Place, Points, Shot, Substitution, Team }
+import ./game { Event, FloorCheck, GameTime, Move, Points, Shot, Substitution, Team }
 import ./health { Policy, Retries }
 import ./lineup { Lineups, is_distinct }
 import ./ordering { Order }
@@ -138,7 +138,7 @@ fn parse_message(feed: Feed, fields: [Str]) -> Message {
         points: Points.of(parse_number(points)) else fail BadLine {},
       }
 
-      :shot(:put(Event { place: parse_place(id, time), play }))
+      :shot(:put(parse_event(id, time, play)))
     }
     (:sub, ["put", id, time, team, leaving, entering]) => {
       play = Substitution {
@@ -147,11 +147,11 @@ fn parse_message(feed: Feed, fields: [Str]) -> Message {
         entering: parse_name(entering),
       }
 
-      :move(:put(Move.substitution(play).event(parse_time(time), parse_name(id))))
+      :move(:put(parse_event(id, time, Move.substitution(play))))
     }
     (:sub, ["floor", id, time, team, ..]) => {
       play = FloorCheck(parse_team(team), parse_lineup(fields[4..]))
-      :move(:put(Move.floor_check(play).event(parse_time(time), parse_name(id))))
+      :move(:put(parse_event(id, time, Move.floor_check(play))))
     }
     (:shot, ["void", id]) => :shot(:void(parse_name(id)))
     (:sub, ["void", id]) => :move(:void(parse_name(id)))
@@ -168,7 +168,9 @@ fn parse_lineup(fields: [Str]) -> List<Text> {
   names
 }
 
-fn parse_place(id: Str, time: Str) -> Place { Place { time: parse_time(time), id: parse_name(id) } }
+fn parse_event<Play>(id: Str, time: Str, take play: Play) -> Event<Play> {
+  Event { time: parse_time(time), id: parse_name(id), play }
+}
 
 // An ID or a player's name.
 fn parse_name(field: Str) -> Text {

@@ -30,13 +30,11 @@ test "each feed gets its own steps, in file order" {
       + "shot 4 void s\nsub 5 void u\nclock 6 fail\nclock 7 silence\nclock 8 end\n"
   )
 
-  shot = Event {
-    place: Place { time: 36_000, id },
-    play: Shot { team: :away, player: "p", points: 3 },
-  }
+  shot = Event { time: 36_000, id, play: Shot { team: :away, player: "p", points: 3 } }
 
   substitution = Event {
-    place: Place { time: 0, id: "u" },
+    time: 0,
+    id: "u",
     play: Move.substitution(Substitution { team: :home, leaving: "a", entering: "b" }),
   }
 

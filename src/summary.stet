@@ -65,7 +65,7 @@ fn units_by_team(run: Run) -> List<Units> {
 
 // Events wait in game order, but are listed by time and ID, whatever their kinds and turns.
 fn held_lines<Play>(feed: Feed, waiting: [Event<Play>]) -> Text {
-  listed = waiting.map(event => (event.place.time, event.place.id)).sorted()
+  listed = waiting.map(event => (event.time, event.id)).sorted()
   listed.map(((_, id)) => "HELD {feed.name} {id}\n").join("")
 }
 
@@ -76,7 +76,7 @@ fn changed_parts(book: Book) -> List<Text> {
   parallel.map(found.chunks(changes_per_part).list(), changes => {
     var lines = ""
     for each in changes {
-      lines.add("CHANGED {each.place.id} {each.place.time} {each.team.letter} ")
+      lines.add("CHANGED {each.place.id} {each.place.slot.time} {each.team.letter} ")
       lines.add("{each.left().join(",")} {each.came_on().join(",")}\n")
     }
 

@@ -252,7 +252,7 @@ pub fn tally(home_starters: [Text], away_starters: [Text], game: [Happening]) ->
           :away => away.apply(event.play, score.away - score.home)
         }
 
-        if verdict is :refused { skipped.push(event.place.id) }
+        if verdict is :refused { skipped.push(event.id) }
       }
     }
   }

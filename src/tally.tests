@@ -1,11 +1,11 @@
-import ./game { Place, Points }
+import ./game { Points }
 
 fn shot(team: Team, player: Text, points: Points) -> Happening {
-  :shot(Event { place: Place { time: 0, id: "s" }, play: Shot { team, player, points } })
+  :shot(Event { time: 0, id: "s", play: Shot { team, player, points } })
 }
 
 fn substitution(id: Text, team: Team, leaving: Text, entering: Text) -> Happening {
-  :move(Move.substitution(Substitution { team, leaving, entering }).event(0, id))
+  :move(Event { time: 0, id, play: Move.substitution(Substitution { team, leaving, entering }) })
 }
 
 fn players(rows: [(Text, Int, Int)]) -> Players {

@@ -3,7 +3,7 @@
 part proofs/timeline
 
 import sorted { SortedMap }
-import ./game { Event, GameTime, Place, Slot, is_in_order }
+import ./game { Event, GameTime, Place, Ranked, Slot, is_in_order }
 
 // `state` is none from when the event is put until the next `settle`.
 pub data Entry<Play, State> { play: Play, state: State? }
@@ -13,7 +13,7 @@ pub type Entries<Play, State> = SortedMap<Place, Entry<Play, State>>
 // An entry with its place, as a claim finds it in `entries()`.
 pub type Listed<Play, State> = sorted.Entry<Place, Entry<Play, State>>
 
-pub type Timeline<Play, State> {
+pub type Timeline<Play: Ranked, State> {
   pub readonly entries: Entries<Play, State>,
   slots: Map<Text, Slot>,  // By ID, to find an entry.
   // The first event at or after each of these places may have the wrong state. If it does, so may
@@ -26,7 +26,12 @@ pub type Timeline<Play, State> {
 
   // `entries` and `slots` agree, so an ID has at most one event (R4), and it can always be found.
   claim every place: Place {
-    (@entries.value_of(place) is not none) == (@slots.get(place.id) == place.slot())
+    (@entries.value_of(place) is not none) == (@slots.get(place.id) == place.slot)
+  }
+
+  // Each event is at its own place, so the entries are in game order.
+  claim every place: Place {
+    if @entries.value_of(place) is some(entry) { place.slot.rank == entry.play.rank() }
   }
 
   // No edit goes unnoted, and only `settle` gives an entry a state.
@@ -44,7 +49,7 @@ pub spec fn Timeline.play_at<Play, State>(self, place: Place) -> Play? {
 }
 
 pub spec fn Timeline.has<Play: Equal, State>(self, event: Event<Play>) -> Bool {
-  @play_at(event.place) == event.play
+  @play_at(event.place()) == event.play
 }
 
 pub fn Timeline.new<Play, State>() -> Timeline<Play, State> {
@@ -60,19 +65,20 @@ pub fn Timeline.new<Play, State>() -> Timeline<Play, State> {
 pub fn Timeline.put<Play: Equal, State>(edit self, take event: Event<Play>) {
   claim identical(@settled, old @settled)
   claim if (old self).has(old event) { identical(self, old self) }
-  claim @play_at(old event.place) == old event.play
+  claim @play_at((old event).place()) == old event.play
   claim every place: Place {
-    if place != old event.place {
-      @play_at(place)
-        == if place.id == old event.place.id { none } else { (old self).play_at(place) }
+    if place != (old event).place() {
+      @play_at(place) == if place.id == old event.id { none } else { (old self).play_at(place) }
     }
   }
 
-  Event { place, play } = take event
+  slot = event.slot()
+  Event { id, play, .. } = take event
+  place = Place { slot, id }
   if @entries.get(place) is some(entry) and entry.play == play { return }
   _ = @remove(place.id)
   @unsettle(place)
-  @slots[place.id] = place.slot()
+  @slots[place.id] = place.slot
   _ = @entries.put(place, Entry { play, state: none })
 }
 
@@ -86,7 +92,7 @@ pub fn Timeline.remove<Play: Equal, State>(edit self, id: Str) -> Bool {
   }
 
   slot = @slots.swap_remove(id) else return false
-  place = slot.place(id)
+  place = Place { slot, id }
   _ = @entries.remove(place)
   @unsettled.push(place)
   true
@@ -340,10 +346,15 @@ fn store<Play: Equal, State: Copy + Equal>(
 }
 
 // Returns 0 if there are no events.
-pub fn Timeline.last_time<Play, State>(self) -> GameTime { @entries.last()?.key.time else 0 }
+pub fn Timeline.last_time<Play, State>(self) -> GameTime { @entries.last()?.key.slot.time else 0 }
 
 pub spec fn Timeline.listed_events<Play, State>(self) -> [Event<Play>] {
-  @entries.entries().map(entry => Event { place: entry.key, play: entry.value.play })
+  @entries.entries().map(entry => Event {
+    time: entry.key.slot.time,
+    turn: entry.key.slot.turn,
+    id: entry.key.id,
+    play: entry.value.play,
+  })
 }
 
 pub fn Timeline.events<Play: Copy + Equal + Owned, State>(self) -> List<Event<Play>> {
@@ -356,10 +367,11 @@ pub fn Timeline.events<Play: Copy + Equal + Owned, State>(self) -> List<Event<Pl
   for entry in @entries.iter() {
     invariant events.size <= all.size and identical(_rest.entries(), all[events.size..])
     invariant every i, event in events {
-      event.place == all[i].key and event.play == all[i].value.play
+      event.place() == all[i].key and event.play == all[i].value.play
     }
 
-    events.push(Event { place: entry.key, play: entry.value.play })
+    Slot { time, turn, .. } = entry.key.slot
+    events.push(Event { time, turn, id: entry.key.id, play: entry.value.play })
   }
 
   events

@@ -1,13 +1,19 @@
 // These timelines keep a running total of their numbers.
-type Totals = Timeline<Int, Int>
+type Totals = Timeline<Number, Int>
 
-fn number(id: Text, time: GameTime, play: Int) -> Event<Int> {
-  Event { place: Place { time, id }, play }
+data Number { value: Int }
+
+Number is Ranked {
+  fn rank(self) -> u8 { 0 }
+}
+
+fn number(id: Text, time: GameTime, value: Int, turn: Size = 0) -> Event<Number> {
+  Event { time, turn, id, play: Number { value } }
 }
 
 fn changes(edit totals: Totals) -> Text {
   totals
-    .settle((before, _, play) => (before else 0) + play)
+    .settle((before, _, play) => (before else 0) + play.value)
     .map(((place, total)) => "{place.id}={total}")
     .join(" ")
 }
@@ -36,7 +42,7 @@ test "an event that moves changes only the states that it passes" {
   var totals = three_numbers()
   totals.put(number("a", 25, 1))
   expect changes(edit totals) == "b=2 a=3"
-  expect totals.events().map(event => event.place.id) == ["b", "a", "c"]
+  expect totals.events().map(event => event.id) == ["b", "a", "c"]
 }
 
 test "a walk that stops early doesn't hide a later change" {
@@ -48,9 +54,7 @@ test "a walk that stops early doesn't hide a later change" {
 
 test "the events of a second are walked by turn, and still found by ID" {
   var totals: Totals = Timeline.new()
-  for turn, id in ["c", "b", "a"] {
-    totals.put(Event { place: Place { time: 10, turn, id }, play: 1 })
-  }
+  for turn, id in ["c", "b", "a"] { totals.put(number(id, 10, 1, turn)) }
 
   expect changes(edit totals) == "c=1 b=2 a=3"
   expect totals.remove("b")

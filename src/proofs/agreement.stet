@@ -53,9 +53,8 @@ proof fn scores_are_true(book: Book, count: Int) {
 }
 
 proof fn earlier_moves_come_first(moves: [Event<Move>], time: Int, count: Int) {
-  require 0 <= count <= moves.size
-    and every i, move in moves { (i < count) == (move.place.time < time) }
-  claim moves.filter(move => move.place.time < time) == moves[..count]
+  require 0 <= count <= moves.size and every i, move in moves { (i < count) == (move.time < time) }
+  claim moves.filter(move => move.time < time) == moves[..count]
 }
 
 proof fn row_is_true(book: Book, index: Int) {
@@ -63,18 +62,18 @@ proof fn row_is_true(book: Book, index: Int) {
   claim book.has_true_row(index)
 
   scores_are_true(book, index + 1)
-  lineups_at_are_true(book, book.shots.entries.entries()[index].key.time)
+  lineups_at_are_true(book, book.shots.entries.entries()[index].key.slot.time)
 }
 
 proof fn lineups_at_are_true(book: Book, time: GameTime) {
   require book.is_right()
   claim book.are_true_at(lineups_at(time, book.moves.entries, book.starters), time)
 
-  start = Place { time, id: "" }
+  start = start_of(time)
   count = sorted.count_below(book.moves.entries.entries(), start)
   timeline.keys_ascend(book.moves.entries)
   timeline.counts_below(book.moves.entries.entries(), start)
-  earlier_moves_come_first(book.moves.listed_events(), start.time, count)
+  earlier_moves_come_first(book.moves.listed_events(), start.slot.time, count)
   lineups_are_true(book, count, :home)
   lineups_are_true(book, count, :away)
 }
@@ -95,8 +94,8 @@ proof fn moves_before_shot(happenings: [Happening], at: Int, time: Int, count: I
   require rules.is_in_game_order(happenings)
     and 0 <= at < happenings.size
     and 0 <= count <= happenings.size
-  require happenings[at] is :shot(shot) and shot.place.time == time
-  claim rules.moves_in(happenings[..count]).filter(move => move.place.time < time)
+  require happenings[at] is :shot(shot) and shot.time == time
+  claim rules.moves_in(happenings[..count]).filter(move => move.time < time)
     == rules.moves_in(happenings[..min(at, count)])
 
   if count > 0 { moves_before_shot(happenings, at, time, count - 1) }
@@ -109,7 +108,7 @@ spec fn swing_on_floor(
   moves: [Event<Move>],
   shot: Event<Shot>,
 ) -> Int {
-  if rules.floor_at(starters, team, moves, shot.place.time).has(name) {
+  if rules.floor_at(starters, team, moves, shot.time).has(name) {
     rules.swing(team, shot.play)
   } else {
     0
@@ -131,7 +130,7 @@ proof fn plus_minus_is_of_shots(
   if count > 0 {
     plus_minus_is_of_shots(starters, team, name, happenings, count - 1)
     if happenings[count - 1] is :shot(shot) {
-      moves_before_shot(happenings, count - 1, shot.place.time, happenings.size)
+      moves_before_shot(happenings, count - 1, shot.time, happenings.size)
     }
   }
 }

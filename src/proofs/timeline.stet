@@ -52,7 +52,7 @@ proof fn splits_at<Play, State>(entries: Entries<Play, State>, index: Int) {
   finds_entries(entries)
 }
 
-proof fn new_entry_starts_walk<Play, State>(timeline: Timeline<Play, State>, index: Int) {
+proof fn new_entry_starts_walk<Play: Ranked, State>(timeline: Timeline<Play, State>, index: Int) {
   spec all = timeline.entries.entries()
 
   require 0 <= index < all.size
@@ -110,7 +110,7 @@ pub proof fn same_state_below<Play, State: Equal>(
 }
 
 // An entry at which no walk starts is as the last `settle` left it, and follows the same entry.
-pub proof fn is_as_settled<Play, State>(timeline: Timeline<Play, State>, index: Int) {
+pub proof fn is_as_settled<Play: Ranked, State>(timeline: Timeline<Play, State>, index: Int) {
   spec all = timeline.entries.entries()
   spec settled = timeline.settled.entries()
 
