@@ -177,7 +177,7 @@ Each real wait runs about 0.2 ms over, so 2,000 steps of 1 ms take about 2.4 s.
 `readers` makes the calls and the writes, and `run` and `health` decide when to call. `joiner` has
 `ordering` give each event its turn, and takes it through a `buffer` into the `book`, which keeps a
 `timeline` for each feed. `log` words the rows that changed. `summary` prints the `tally`, in
-`pages` of players, the `changing_checks`, and the `minutes`. In the code, a move
+the `roster`'s order, the `changing_checks`, and the `minutes`. In the code, a move
 is a substitution or a floor check.
 
 `rules` has R8, R12 and R13 in the spec's words, for the claims, and src/proofs/ has the lemmas. The

@@ -52,7 +52,7 @@ fn exit(_run: Run, code: u8) -> never { tasks.quit(code) }
 fn print_run(edit run: Run, reports_minutes: Bool) -> u8 {
   // Unlike a print, `write_stdout` lets the calls under way go on while nobody reads the output.
   with Operator = WithSignals {} { readers.follow(edit run, lines => io.write_stdout(lines)) }
-  for part in summary.parts(run, reports_minutes) { io.write_stdout(part) }
+  for page in summary.pages(run, reports_minutes) { io.write_stdout(page) }
   report_ending(run)
 }
 

@@ -86,7 +86,7 @@ fn expect_whole_game(game: Game, failures: [Int], run: Run, log: Str) {
 
   // P5
   for reports_minutes in [false, true] {
-    expect summary.parts(run, reports_minutes).join("")
+    expect summary.pages(run, reports_minutes).join("")
       == plain.summary(["ended", "ended", "ended"], failures, reports_minutes)
   }
 }
@@ -111,7 +111,7 @@ test "P4, P5: any order of the tasks gives the same rows and summary" {
 // All that a game prints, with the delays that the seed gives it.
 fn whole_output(game: Game, capacity: Int, seed: u64) -> Text {
   (run, log) = play_with(scenario_file(game, capacity, seed).0, write_time: 0s)
-  log + summary.parts(run, reports_minutes: true).join("")
+  log + summary.pages(run, reports_minutes: true).join("")
 }
 
 fn with_new_id(line: Str, new_ids: Map<Text, Text>) -> Text {
@@ -134,7 +134,7 @@ test "P10: with order sent, renaming the IDs changes nothing else in the output"
 
 fn summary_lines(file: Str) -> List<Text> {
   run = play_with(file, write_time: 0s).0
-  summary.parts(run, reports_minutes: true).join("").lines().map(line => copy line)
+  summary.pages(run, reports_minutes: true).join("").lines().map(line => copy line)
 }
 
 test "P12: voiding a refused event changes nothing in the summary but its SKIPPED line" (

@@ -18,6 +18,13 @@ pub data BoxScore {
   skipped: List<Text>,  // The IDs of the refused moves, in game order.
 }
 
+pub fn BoxScore.players(self, team: Team) -> read Players {
+  match team {
+    :home => @home
+    :away => @away
+  }
+}
+
 pub spec fn points_for(team: Team, happening: Happening) -> Int {
   if happening is :shot(shot) and shot.play.team == team { shot.play.points } else { 0 }
 }
