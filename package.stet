@@ -4,5 +4,7 @@ stet 55 sha384:26ddffcae810c9e652173bd82c143449b901fbec22662ef3d37be99e9c436ea6b
 limits src/main.stet
   may read args
   only src/main may use files
+  // It starts no program. But before a second signal ends this one, it closes standard error, and
+  // the call that gets hold of that, Exec.standard_stream, counts as a use of programs.
   only src/signals may use programs
   only src/playback may use src/playback.Cues

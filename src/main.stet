@@ -9,7 +9,7 @@ import ./playback { Cues, Playback }
 import ./readers
 import ./run { Run }
 import ./scenario { Scenario }
-import ./signals { FirstSignal, Flag, WithSignals }
+import ./signals { FirstSignal, SignalLatch, WithSignals }
 import ./summary
 
 fn main() -> u8 {
@@ -32,7 +32,7 @@ fn play(take given: Scenario) -> never {
 
   Scenario { starters, capacity, policy, reports_minutes, order, script } = take given
   new_run = Run(Joiner(starters, capacity, order), policy)
-  with Cues = script, FirstSignal = Flag(), Feeds, Operator = Playback {} {
+  with Cues = script, FirstSignal = SignalLatch(), Feeds, Operator = Playback {} {
     signals.catch_during(() => {
       var run = copy new_run  // This closure can't edit what it captures.
       code = print_run(edit run, reports_minutes) catch e {

@@ -11,18 +11,19 @@ const echo_time = 200ms
 
 const signal_came = tasks.Notify.new()
 
-pub locked port FirstSignal = Flag { raise, is_raised }
+// Tells the run's thread that the first signal has come.
+pub locked port FirstSignal = SignalLatch { record, has_come }
 
-pub type Flag { has_come: Bool = false }
+pub type SignalLatch { is_set: Bool = false }
 
-pub fn Flag.new() -> Flag { Flag {} }
+pub fn SignalLatch.new() -> SignalLatch { SignalLatch {} }
 
-fn Flag.raise(edit self) {
-  @has_come = true
+fn SignalLatch.record(edit self) {
+  @is_set = true
   signal_came.wake_all()
 }
 
-fn Flag.is_raised(self) -> Bool { @has_come }
+fn SignalLatch.has_come(self) -> Bool { @is_set }
 
 // The operator that was provided before it, except that the first signal is a stop too.
 pub data WithSignals {}
@@ -31,39 +32,36 @@ pub WithSignals is Operator {
   fn wait_for_stop(self) -> Operator.wait_for_stop {
     (answer, is_signaled) = tasks.race(
       () => Operator.wait_for_stop(),
-      () => signal_came.wait_until(() => FirstSignal.is_raised()),
+      () => signal_came.wait_until(() => FirstSignal.has_come()),
     )
 
     if is_signaled { :stop } else { answer }
   }
 }
 
-type Job = watch_signals
-
-locked port Helper = cores.Crew<Job>
-
 // Catches signals from now until `work` ends the program.
-//
-// They're watched from another thread. On this one, a long message or summary would keep a signal
-// waiting, so that an echo could pass for a later signal, or a later one for an echo. A thread of
-// `cores.each` would take a core from the summary's parallel loops, but a crew's doesn't.
 pub fn catch_during(work: concurrent fn() -> never) -> never {
-  with Helper = cores.Crew<Job>.new(max_threads: 1) {
-    sockets.receive_signals(
-      [:int, :term, :hup],
-      signals => cores.with_threads(
-        Helper,
-        () => {
-          // If the system refuses a thread, a task will have to do.
-          has_thread = Helper.start(:watch_signals)
-          _ = tasks.all(() => if not has_thread { watch(signals) }, () => { work() })
-        },
-        _ => watch(signals),
-      ),
-    )
-  }
-
+  sockets.receive_signals([:int, :term, :hup], signals => watch_beside(signals, work))
   panic("the work ends the program")
+}
+
+// A crew of one thread, which needs no item to tell it what to do. A thread of `cores.each` would
+// take a core from the summary's parallel loops, but a crew's doesn't.
+locked port SignalThread = cores.Crew<()>
+
+// Signals are watched from another thread. On this one, a long message or summary would keep a
+// signal waiting, so that an echo could pass for a later signal, or a later one for an echo.
+fn watch_beside(signals: SignalQueue, work: concurrent fn() -> never) {
+  with SignalThread = cores.Crew<()>.new(max_threads: 1) {
+    cores.with_threads(SignalThread, () => start_watch_and_work(signals, work), _ => watch(signals))
+  }
+}
+
+fn start_watch_and_work(signals: SignalQueue, work: concurrent fn() -> never) {
+  if SignalThread.start(()) { work() }
+
+  // The system has refused a thread, so a task will have to do.
+  _ = tasks.all(() => watch(signals), () => { work() })
 }
 
 fn watch(signals: SignalQueue) {
@@ -74,7 +72,7 @@ fn watch(signals: SignalQueue) {
 fn wait_for_second(signals: SignalQueue) -> SignalKind? {
   _ = try signals.next()
   first = Clock.monotonic()
-  FirstSignal.raise()
+  FirstSignal.record()
   loop {
     signal = try signals.next()
     if Clock.monotonic() - first > echo_time { return signal }

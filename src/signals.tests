@@ -3,14 +3,14 @@ import sim
 // Returns the signal that would end the program, if any.
 fn second_of(sent: [(Duration, SignalKind)]) -> SignalKind? {
   sim.set_max_delay(0ms)
-  with Signals = sockets.FakeSignals.new(), FirstSignal = Flag() {
+  with Signals = sockets.FakeSignals.new(), FirstSignal = SignalLatch() {
     for (time, signal) in sent { Signals.after(time, signal) }
     second = sockets.receive_signals(
       [:int, :term, :hup],
       signals => tasks.limit_waits(1h, () => wait_for_second(signals)),
     )
 
-    expect FirstSignal.is_raised() == not sent.is_empty()
+    expect FirstSignal.has_come() == not sent.is_empty()
     second
   }
 }
