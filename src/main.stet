@@ -4,7 +4,6 @@
 import io
 import tasks
 import ./feeds { Feed, Feeds, Operator }
-import ./joiner { Joiner }
 import ./playback { Cues, Playback }
 import ./readers
 import ./run { Run }
@@ -30,8 +29,8 @@ fn load(path: Path) -> Scenario { scenario.parse(io.read(path)) }
 fn play(take given: Scenario) -> never {
   proved require given.starters.is_legal()
 
-  Scenario { starters, capacity, policy, reports_minutes, order, script } = take given
-  new_run = Run(Joiner(starters, capacity, order), policy)
+  new_run = given.new_run()
+  Scenario { reports_minutes, script, .. } = take given
   with Cues = script, FirstSignal = SignalLatch(), Feeds, Operator = Playback {} {
     signals.catch_during(() => {
       var run = copy new_run  // This closure can't edit what it captures.

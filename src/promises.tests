@@ -4,7 +4,6 @@ import sim
 import tasks
 import ./feeds { Feeds, Operator }
 import ./games { Game }
-import ./joiner { Joiner }
 import ./model { Model }
 import ./playback { Cues, Playback }
 import ./readers
@@ -45,7 +44,7 @@ fn play(file: Str) -> (Run, Text) { play_with(file, write_time: each(0s, 250ms))
 
 fn play_with(file: Str, write_time: Duration) -> (Run, Text) {
   given = scenario.parse(file)
-  var run = Run(Joiner(given.starters, given.capacity, given.order), given.policy)
+  var run = given.new_run()
   with Cues = copy given.script, Feeds, Operator = Playback {}, Written = Transcript {} {
     readers.follow(edit run, lines => {
       if write_time > 0s { expect tasks.sleep(write_time) is :woke }

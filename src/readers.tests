@@ -1,7 +1,6 @@
 // These tests watch the calls that reach the outside, on a simulated clock.
 import sim
 import ./games
-import ./joiner { Joiner }
 import ./playback { Cues, Playback }
 import ./scenario
 
@@ -86,7 +85,7 @@ fn timings(lines: [Str], write_time: Duration = 0s) -> Timings {
 fn watch(file: Str, write_time: Duration) -> Timings {
   sim.set_max_delay(0ms)
   given = scenario.parse(file)
-  var run = Run(Joiner(given.starters, given.capacity, given.order), given.policy)
+  var run = given.new_run()
   start = Clock.monotonic()
   with Calls = CallBook { start }, Cues = copy given.script, Feeds, Operator = Playback {} {
     with Feeds, Operator = Watcher {} { follow(edit run, _ => _ = tasks.sleep(write_time)) }

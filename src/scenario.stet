@@ -3,9 +3,11 @@ import ./buffer { Capacity }
 import ./feeds { Feed, Message }
 import ./game { Event, FloorCheck, GameTime, Move, Points, Shot, Substitution, Team }
 import ./health { Policy, Retries }
+import ./joiner { Joiner }
 import ./lineup { Lineups, is_distinct }
 import ./ordering { Order }
 import ./playback { Outcome, Script, Step }
+import ./run { Run }
 
 const default_capacity = 64
 const max_ms = 86_400_000
@@ -21,6 +23,12 @@ pub data Scenario {
   reports_minutes: Bool,
   order: Order,
   script: Script,
+}
+
+pub fn Scenario.new_run(self) -> Run {
+  proved require @starters.is_legal()
+
+  Run(Joiner(@starters, @capacity, @order), @policy)
 }
 
 pub type Malformed = line(Int) | starters
