@@ -21,26 +21,36 @@ fn main() -> u8 {
     }
   }
 
-  play(given)
+  start(given)
 }
 
 fn load(path: Path) -> Scenario { scenario.parse(io.read(path)) }
 
-fn play(take given: Scenario) -> never {
+// Sets up the outside, which is the scenario's script and the operator's signals, and plays there.
+fn start(take given: Scenario) -> never {
   proved require given.starters.is_legal()
 
-  new_run = given.new_run()
+  run = given.new_run()
   Scenario { reports_minutes, script, .. } = take given
-  with Cues = script, FirstSignal = SignalLatch(), Feeds, Operator = Playback {} {
-    signals.catch_during(() => {
-      var run = copy new_run  // This closure can't edit what it captures.
-      code = print_run(edit run, reports_minutes) catch e {
-        io.report(6, "courtside: cannot write {e}")
-      }
-
-      exit(run, code)
-    })
+  with Cues = script,
+      Feeds, Operator = Playback {},
+      FirstSignal = SignalLatch(),
+      Operator = WithSignals {} {
+    signals.catch_during(() => play_and_exit(run, reports_minutes))
   }
+}
+
+fn play_and_exit(take run: Run, reports_minutes: Bool) -> never {
+  code = {
+    // Unlike a print, `write_stdout` lets the calls under way go on while nobody reads the output.
+    readers.follow(edit run, lines => io.write_stdout(lines))
+    for page in summary.pages(run, reports_minutes) { io.write_stdout(page) }
+    report_ending(run)
+  } catch e {
+    io.report(6, "courtside: cannot write {e}")
+  }
+
+  exit(run, code)
 }
 
 // Quits while the run is still borrowed, and inside the `with` that holds the unused steps, since
@@ -48,13 +58,6 @@ fn play(take given: Scenario) -> never {
 fn exit(_run: Run, code: u8) -> never { tasks.quit(code) }
 
 // Returns the exit code.
-fn print_run(edit run: Run, reports_minutes: Bool) -> u8 {
-  // Unlike a print, `write_stdout` lets the calls under way go on while nobody reads the output.
-  with Operator = WithSignals {} { readers.follow(edit run, lines => io.write_stdout(lines)) }
-  for page in summary.pages(run, reports_minutes) { io.write_stdout(page) }
-  report_ending(run)
-}
-
 fn report_ending(run: Run) -> u8 {
   states = Feed.all.map(feed => run.health(feed).state)
   if states.has(:down) { return io.report(1, "courtside: feed down") }
