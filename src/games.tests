@@ -5,6 +5,8 @@ import ./run_model { Cue, Outcome, Plan }
 
 pub data Game { starters: Starters, steps: List<Step>, is_order_sent: Bool }
 
+pub type SmallCapacity = Int where 1 <= it <= 5
+
 // What one game is drawn from. The lists are short, so that its steps often meet.
 data Cast { starters: Starters, ids: List<Text>, names: List<Text>, times: List<Int> }
 
@@ -108,6 +110,32 @@ pub fn shuffled_ids(seed: u64) -> Map<Text, Text> {
   ids = small_ids + words
   shuffled = pick_several(edit rng, ids, ids.size)
   Map.of_pairs(List.filled_by(ids.size, i => (ids[i], shuffled[i])))
+}
+
+// A scenario that gives each of the game's steps a delay, and now and then a failed call first. No
+// call can time out, and no feed can go down.
+pub fn Game.calm_plan(self, seed: u64, capacity: Int) -> Plan {
+  var rng = random.new(seed), cues = List<Cue>()
+  for step in @steps {
+    feed = step.words().0
+    if rng.below(10) == 0 {
+      cues.push(Cue { feed, delay: 100 * rng.below(3), outcome: :failure })
+    }
+
+    cues.push(Cue { feed, delay: 100 * rng.below(3).pow(3), outcome: :message(step) })
+  }
+
+  Plan {
+    starters: @starters,
+    cues,
+    capacity,
+    timeout: 86_400_000,
+    retries: 2,
+    backoff: 100,
+    stop: none,
+    reports_minutes: true,
+    is_order_sent: @is_order_sent,
+  }
 }
 
 // A scenario for the game, in which any feed may fail, time out, go down or end early, and the

@@ -1,5 +1,5 @@
 import ./game { Event, FloorCheck, Substitution, Team }
-import ./games { Game }
+import ./games { Game, SmallCapacity }
 import ./model { FloorPut, Model, ShotPut, Step, SubstitutionPut }
 
 fn team(is_home: Bool) -> Team {
@@ -44,8 +44,6 @@ fn compare_with_model(game: Game, capacity: Capacity) {
   expect joiner.handle(:shot, :end) == "" and joiner.handle(:sub, :end) == ""
   expect joiner.handle(:clock, :end) == plain.end_clock()
 }
-
-type SmallCapacity = Int where 1 <= it <= 5
 
 // These types have few values, so that generated steps often meet, and a failure shrinks well.
 type Id = s1 | s10 | s2 | t

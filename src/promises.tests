@@ -1,36 +1,15 @@
 // P4, P5, P10 and P12, over whole runs of generated scenarios with all three readers at work.
-import random
 import sim
 import tasks
 import ./feeds { Feeds, Operator }
-import ./games { Game }
+import ./games { Game, SmallCapacity }
 import ./model { Model }
 import ./playback { Cues, Playback }
 import ./readers
 import ./run { Run }
+import ./run_model { Cue, Plan }
 import ./scenario
 import ./summary
-
-type SmallCapacity = Int where 1 <= it <= 5
-
-// Gives each step a delay, and now and then a failed call first. No call can time out, and no feed
-// can go down. Returns the file, and each feed's failures.
-fn scenario_file(game: Game, capacity: Int, seed: u64) -> (Text, List<Int>) {
-  var rng = random.new(seed), failed = List<Text>()
-  var file = "{game.starters.lines()}buffer {capacity}\ntimeout 86400000\n"
-  if game.is_order_sent { file += "order sent\n" }
-  for step in game.steps {
-    (feed, outcome) = step.words()
-    if rng.below(10) == 0 {
-      file += "{feed} {100 * rng.below(3)} fail\n"
-      failed.push(feed)
-    }
-
-    file += "{feed} {100 * rng.below(3).pow(3)} {outcome}\n"
-  }
-
-  (file, ["clock", "shot", "sub"].map(feed => failed.count(each => each == feed)))
-}
 
 shared port Written = Transcript { add, text }
 
@@ -40,10 +19,10 @@ fn Transcript.add(edit self, lines: Str) { @lines.add(lines) }
 fn Transcript.text(self) -> Text { @lines }
 
 // Returns the finished run, and its log. Each test that calls this runs with fast and slow output.
-fn play(file: Str) -> (Run, Text) { play_with(file, write_time: each(0s, 250ms)) }
+fn play(plan: Plan) -> (Run, Text) { play_with(plan, write_time: each(0s, 250ms)) }
 
-fn play_with(file: Str, write_time: Duration) -> (Run, Text) {
-  given = scenario.parse(file)
+fn play_with(plan: Plan, write_time: Duration) -> (Run, Text) {
+  given = scenario.parse(plan.file())
   var run = given.new_run()
   with Cues = copy given.script, Feeds, Operator = Playback {}, Written = Transcript {} {
     readers.follow(edit run, lines => {
@@ -75,7 +54,7 @@ fn last_rows(log: Str) -> Map<Text, Text> {
   rows
 }
 
-fn expect_whole_game(game: Game, failures: [Int], run: Run, log: Str) {
+fn expect_whole_game(game: Game, plan: Plan, run: Run, log: Str) {
   // The model knows nothing of the delays or the capacity.
   var plain = Model(game.starters, game.is_order_sent)
   for step in game.steps { _ = plain.handle(step) }
@@ -84,6 +63,9 @@ fn expect_whole_game(game: Game, failures: [Int], run: Run, log: Str) {
   expect last_rows(log) == Map.of_pairs(plain.walk().rows)  // P4
 
   // P5
+  failures = model.feed_names.map(
+    feed => plan.cues.count(cue => cue.feed == feed and cue.outcome is :failure)
+  )
   for reports_minutes in [false, true] {
     expect summary.pages(run, reports_minutes).join("")
       == plain.summary(["ended", "ended", "ended"], failures, reports_minutes)
@@ -95,21 +77,21 @@ test "P4, P5: any delays and capacity give the same rows and summary" (
   capacity: SmallCapacity,
 ) {
   game = games.either(seed, 40)
-  (file, failures) = scenario_file(game, capacity, seed +% 1)
-  (run, log) = play(file)
-  expect_whole_game(game, failures, run, log)
+  plan = game.calm_plan(seed +% 1, capacity)
+  (run, log) = play(plan)
+  expect_whole_game(game, plan, run, log)
 }
 
 test "P4, P5: any order of the tasks gives the same rows and summary" {
   game = games.either(7, 40)
-  (file, failures) = scenario_file(game, 2, 8)
-  (run, log) = simulate(only: [], () => play(file))
-  expect_whole_game(game, failures, run, log)
+  plan = game.calm_plan(8, capacity: 2)
+  (run, log) = simulate(only: [], () => play(plan))
+  expect_whole_game(game, plan, run, log)
 }
 
 // All that a game prints, with the delays that the seed gives it.
 fn whole_output(game: Game, capacity: Int, seed: u64) -> Text {
-  (run, log) = play_with(scenario_file(game, capacity, seed).0, write_time: 0s)
+  (run, log) = play_with(game.calm_plan(seed, capacity), write_time: 0s)
   log + summary.pages(run, reports_minutes: true).join("")
 }
 
@@ -131,19 +113,21 @@ test "P10: with order sent, renaming the IDs changes nothing else in the output"
     == output.lines().map(line => "{with_new_id(line, new_ids)}\n").join("")
 }
 
-fn summary_lines(file: Str) -> List<Text> {
-  run = play_with(file, write_time: 0s).0
+fn summary_lines(plan: Plan) -> List<Text> {
+  run = play_with(plan, write_time: 0s).0
   summary.pages(run, reports_minutes: true).join("").lines().map(line => copy line)
 }
 
 test "P12: voiding a refused event changes nothing in the summary but its SKIPPED line" (
   seed: u64,
 ) {
-  (file, _) = scenario_file(games.either(seed, 16), 64, seed +% 1)
-  lines = summary_lines(file)
+  plan = games.either(seed, 16).calm_plan(seed +% 1, capacity: 64)
+  lines = summary_lines(plan)
   for line in lines {
     id = line.strip_prefix("SKIPPED ") else continue
-    expect summary_lines("{file}sub 0 void {id}\n") == lines.filter(other => other != line)
+    void = Cue { feed: "sub", delay: 0, outcome: :message(:void_sub(id)) }
+    expect summary_lines(Plan { ..plan, cues: plan.cues + [void] })
+      == lines.filter(other => other != line)
   }
 }
 
@@ -183,8 +167,9 @@ test "P4: the log matches the book when a run is stopped, or feeds time out and 
   capacity: SmallCapacity,
 ) {
   game = games.either(seed, 40)
-  (file, _) = scenario_file(game, capacity, seed +% 1)
-  ending = each("stop {seed % 4000}\ntimeout 2000", "retries 1\ntimeout 500")
-  (run, log) = play(file.replace("timeout 86400000", ending))
+  plan = game.calm_plan(seed +% 1, capacity)
+  stopped = Plan { ..plan, stop: Int(seed % 4000), timeout: 2000 }
+  failing = Plan { ..plan, retries: 1, timeout: 500 }
+  (run, log) = play(each(stopped, failing))
   expect last_rows(log) == Map.of_pairs(model_of_book(run, game).walk().rows)
 }
