@@ -4,8 +4,7 @@
 #
 # It takes some minutes, and needs an idle machine. Run it in an empty folder.
 set -eu
-
-now_ms() { echo $(($(date +%s%N) / 1000000)); }
+. "$(dirname "$0")/../test/timed.sh"
 
 # Prints the milliseconds from the stop to the exit. The first line marks the run's start.
 time_exit() {

@@ -2,10 +2,7 @@
 # Checks P6 on the real clock with the longest summary that it covers: 100,000 events, nearly all
 # floor checks that bring on five new players with the longest names.
 set -eu
-
-# The timed scripts take turns, so that none is slowed by another's load.
-exec 9< "$PROGRAM"
-flock 9
+. "$(dirname "$0")/timed.sh"
 
 # The checks arrive in no order. The last revises the only shot, which marks the run's end.
 awk 'BEGIN {
@@ -18,8 +15,6 @@ awk 'BEGIN {
   }
   print "sub 0 floor last 0 H a b c d f"
 }' > game
-
-now_ms() { echo $(($(date +%s%N) / 1000000)); }
 
 # The other scripts may be using every core, so this takes the best of three runs.
 for _ in 1 2 3; do

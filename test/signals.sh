@@ -1,10 +1,7 @@
 #!/bin/sh
 # Sends real signals to $PROGRAM before, during and after a run whose output isn't being read (R16).
 set -eu
-
-# The timed scripts take turns, so that none is slowed by another's load.
-exec 9< "$PROGRAM"
-flock 9
+. "$(dirname "$0")/timed.sh"
 
 fail() {
   echo "$1"

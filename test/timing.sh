@@ -2,10 +2,7 @@
 # Checks on the real clock that $PROGRAM writes a log line when it's decided, though two feeds are
 # silent, and that it exits within 500 ms of the operator's stop (P6).
 set -eu
-
-# The timed scripts take turns, so that none is slowed by another's load.
-exec 9< "$PROGRAM"
-flock 9
+. "$(dirname "$0")/timed.sh"
 
 cat > game <<'END'
 starters H a
@@ -17,8 +14,6 @@ clock 0 silence
 sub 0 silence
 shot 300 put s1 10 H a 2
 END
-
-now_ms() { echo $(($(date +%s%N) / 1000000)); }
 
 expect_between() {
   [ "$2" -ge "$3" ] && [ "$2" -le "$4" ] || { echo "$1 came at $2 ms, not from $3 to $4"; exit 1; }

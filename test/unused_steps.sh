@@ -2,12 +2,7 @@
 # Checks on the real clock that, however a run ends, the steps that it never used don't delay
 # $PROGRAM's exit (P6).
 set -eu
-
-# The timed scripts take turns, so that none is slowed by another's load.
-exec 9< "$PROGRAM"
-flock 9
-
-now_ms() { echo $(($(date +%s%N) / 1000000)); }
+. "$(dirname "$0")/timed.sh"
 
 # Short names take as long to free as long ones, and need less memory.
 unused_steps() { yes 'sub 1000 floor f 5 H a b c d e' | head -n 16000000; }
