@@ -1,23 +1,27 @@
 #!/bin/sh
-# Checks on the real clock that $PROGRAM keeps P6 with room to spare on each kind of full book: of
-# 15 stops, none may take over 500 ms, and half have to take at most 300 ms.
+# Checks on the real clock that $PROGRAM keeps P6 with room to spare on each kind of full book. Of
+# 15 stops, none may take over P6's limit, and half have to meet a tighter one of this script's own.
 #
 # It takes some minutes, and needs an idle machine. Run it in an empty folder.
 set -eu
 . "$(dirname "$0")/../test/timed.sh"
 
+p6_limit_ms=500
+usual_limit_ms=300
+: > misses
+
 # Prints the milliseconds from the stop to the exit. The first line marks the run's start.
 time_exit() {
   $launcher "$PROGRAM" game 2> err | {
-    read -r _
+    read -r _ || true
     now_ms > start_ms
     cat > /dev/null
   }
   echo $(($(now_ms) - $(cat start_ms) - 1500))
-  grep -q stopped err
+  grep -q stopped err || { echo "$book: the run wasn't stopped. $(cat err)" >&2; exit 1; }
 }
 
-# The book's events take their kinds in turn from the first argument, and all their players are new
+# The book's events take their kinds in rotation from the first argument, and all their players are new
 # and have the longest names. After them, the sub feed is `silent`, or keeps `correcting` an early
 # away check, which can change every lineup and row. A third argument scatters their times.
 write_game() {
@@ -43,13 +47,19 @@ write_game() {
 }
 
 expect_margin() {
+  book="$launcher, $size events, $*"
   write_game "$@"
   for _ in $(seq 15); do time_exit; done > unsorted
   sort -n unsorted > delays
   usual=$(sed -n 8p delays)
   worst=$(tail -n 1 delays)
-  echo "$launcher, $size events, $*: usually $usual ms, and at worst $worst ms"
-  [ "$usual" -le 300 ] && [ "$worst" -le 500 ] || touch failed
+  echo "$book: usually $usual ms, and at worst $worst ms"
+  if [ "$worst" -gt "$p6_limit_ms" ]; then
+    echo "$book: missed P6's $p6_limit_ms ms, at worst taking $worst ms" >> misses
+  fi
+  if [ "$usual" -gt "$usual_limit_ms" ]; then
+    echo "$book: missed the script's own $usual_limit_ms ms, usually taking $usual ms" >> misses
+  fi
 }
 
 expect_margins() {
@@ -62,4 +72,8 @@ expect_margins() {
 
 expect_margins 100000 env
 expect_margins 25000 'taskset -c 0'
-[ ! -e failed ]
+if [ -s misses ]; then
+  echo 'FAILED:'
+  cat misses
+  exit 1
+fi
