@@ -145,10 +145,12 @@ fn player_page(team: Team, players: [Player]) -> Page {
   page
 }
 
-fn time_page(team: Team, players: [Player], seconds: [Int]) -> Page {
+fn time_page(team: Team, players: [Player], by_position: [Int]) -> Page {
+  // These reads miss the cache, and only overlap if they have a loop to themselves.
+  seconds = players.map(player => by_position[player.position])
   var page = ""
-  for player in players {
-    page.add("TIME {team.letter} {player.name} {played_text(seconds[player.position])}\n")
+  for at, player in players {
+    page.add("TIME {team.letter} {player.name} {played_text(seconds[at])}\n")
   }
 
   page
