@@ -48,7 +48,7 @@ pub spec fn is_right_row(
   entry = shots.entries().get(index) else return false
   row = entry.value.state else return false
   before = state_ahead_of(shots.entries(), index)?.score else Score {}
-  row.time == entry.key.slot.time
+  row.time == entry.key.time
     and row.shot == entry.value.play
     and row.score.home == before.home + (if row.shot.team == :home { row.shot.points } else { 0 })
     and row.score.away == before.away + (if row.shot.team == :away { row.shot.points } else { 0 })
@@ -79,9 +79,8 @@ pub spec fn Book.is_right(self) -> Bool {
 
 // The book has a shot at this time, or a move that takes effect (R13).
 pub spec fn Book.has_play_at(self, time: Int) -> Bool {
-  (any place: Place {
-    @shots.play_at(place) is not none and place.slot.time == time
-  }) or any i, move in @moves.listed_events() { move.time == time and @takes_effect_at(i) }
+  (any place: Place { @shots.play_at(place) is not none and place.time == time })
+    or any i, move in @moves.listed_events() { move.time == time and @takes_effect_at(i) }
 }
 
 pub spec fn Book.takes_effect_at(self, index: Int) -> Bool {
@@ -174,10 +173,10 @@ pub fn Book.settle(edit self) -> List<(Place, Row)> {
   @settle_lineups()
   spec marked = @shots
   changes = @shots.settle((previous, place, shot) => Row {
-    time: place.slot.time,
+    time: place.time,
     shot,
     score: (previous?.score else Score {}).after(shot),
-    lineups: timeline.state_before(@moves.entries, start_of(place.slot.time)) else @starters,
+    lineups: timeline.state_before(@moves.entries, start_of(place.time)) else @starters,
   })
 
   proof rows_are_right(
@@ -202,16 +201,16 @@ fn Book.settle_lineups(edit self) {
   claim @moves.unsettled.is_empty()
   claim if (old self).has_nothing_to_walk() { @has_nothing_to_walk() }
 
-  edited = @moves.unsettled.map(place => place.slot.time)
+  edited = @moves.unsettled.map(place => place.time)
   changed = @moves
     .settle((previous, _, move) => Frozen.of((previous else @starters).after(move)))
-    .map(((place, _)) => place.slot.time)
+    .map(((place, _)) => place.time)
 
   proof lineups_are_right(old @moves, @moves.entries, @starters, @moves.entries.entries().size)
   prove every place: Place {
     state_at(@moves.entries, place) == state_at((old @moves).settled, place)
-      or edited.has(place.slot.time)
-      or changed.has(place.slot.time)
+      or edited.has(place.time)
+      or changed.has(place.time)
   }
 
   // Shots come before the moves of their second, so only later ones are affected.
@@ -251,7 +250,7 @@ pub fn Book.last_move_time(self) -> GameTime {
     invariant @is_last_move_time(time, done)
 
     proof lineups_are_true(self, done, rules.team_of(entry.value.play))
-    if before.judge(entry.value.play) is :allowed { time = entry.key.slot.time }
+    if before.judge(entry.value.play) is :allowed { time = entry.key.time }
     before = entry.value.state else panic("the book is settled")
     spec done += 1
   }

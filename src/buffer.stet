@@ -1,5 +1,5 @@
 // The events of one feed that wait for the clock (R5 to R7).
-import ./game { Event, GameTime, Place, Ranked, Slot, is_in_order }
+import ./game { Event, GameTime, Ranked, Slot, is_in_order }
 
 pub const before_game = -1
 pub const after_game = game.max_time + 1
@@ -53,7 +53,7 @@ pub fn Buffer.has_room<Play>(self) -> Bool { @events.size < @capacity }
 fn position<Play: Ranked>(events: [Event<Play>], slot: Slot, id: Str) -> Size {
   proved require is_in_order(events)
   claim result <= events.size
-  claim every i, event in events { (i < result) == (event.place() < Place { slot, id }) }
+  claim every i, event in events { (i < result) == (event.place() < slot.with_id(copy id)) }
 
   events.partition_point(event => (event.slot(), event.id[..]) < (slot, id))
 }

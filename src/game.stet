@@ -55,19 +55,23 @@ pub Move is Ranked {
   }
 }
 
-// Game order is the order of places, which compare field by field. A slot is all of a place but the
-// ID, so that it can be kept and compared without a copy of that.
-pub data Slot { time: GameTime, rank: u8, turn: Size }
-pub data Place { slot: Slot, id: Text }
+// Game order is the order of places, which compare field by field.
+pub data Place<Id = Text> { time: GameTime, rank: u8, turn: Size, id: Id }
 
-pub Slot is Ordered
 pub Place is Ordered
 
-pub fn Event.slot<Play: Ranked>(self) -> Slot {
-  Slot { time: @time, rank: @play.rank(), turn: @turn }
+// A place without its ID, which can be kept and compared without a copy of that.
+pub type Slot = Place<()>
+
+pub fn Place.with_id<Id, NewId>(self, take id: NewId) -> Place<NewId> {
+  Place { time: @time, rank: @rank, turn: @turn, id }
 }
 
-pub fn Event.place<Play: Ranked>(self) -> Place { Place { slot: @slot(), id: @id } }
+pub fn Event.slot<Play: Ranked>(self) -> Slot {
+  Place { time: @time, rank: @play.rank(), turn: @turn, id: () }
+}
+
+pub fn Event.place<Play: Ranked>(self) -> Place { @slot().with_id(copy @id) }
 
 // Whatever is kept by place, as the buffers and the book are, is in R8's order.
 pub proof fn places_are_in_game_order(
@@ -82,7 +86,7 @@ pub proof fn places_are_in_game_order(
 }
 
 // A place before every event at this time, since no ID is empty.
-pub fn start_of(time: GameTime) -> Place { Place { slot: Slot { time, rank: 0, turn: 0 }, id: "" } }
+pub fn start_of(time: GameTime) -> Place { Place { time, rank: 0, turn: 0, id: "" } }
 
 pub spec fn is_in_order<Play: Ranked>(events: [Event<Play>]) -> Bool {
   every j in 0..events.size {

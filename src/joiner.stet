@@ -49,9 +49,8 @@ pub spec fn is_split_at<Play: Ranked, State>(
   waiting: Buffer<Play>,
   in_force: Timeline<Play, State>,
 ) -> Bool {
-  (every event in waiting.events { event.time > watermark }) and every place: Place {
-    in_force.play_at(place) is none or place.slot.time <= watermark
-  }
+  (every event in waiting.events { event.time > watermark })
+    and every place: Place { in_force.play_at(place) is none or place.time <= watermark }
 }
 
 pub spec fn has_turns_from<Play: Ranked, State>(
@@ -69,8 +68,8 @@ pub proof fn breaks_ties_as_set(joiner: Joiner, a: Place, b: Place) {
   require (joiner.book.shots.play_at(a) is not none and joiner.book.shots.play_at(b) is not none)
     or (joiner.book.moves.play_at(a) is not none and joiner.book.moves.play_at(b) is not none)
   claim (a < b) == match joiner.shot_turns.order {
-    :as_sent => (a.slot.time, a.slot.rank, a.slot.turn) < (b.slot.time, b.slot.rank, b.slot.turn)
-    :by_id => (a.slot.time, a.slot.rank, a.id) < (b.slot.time, b.slot.rank, b.id)
+    :as_sent => (a.time, a.rank, a.turn) < (b.time, b.rank, b.turn)
+    :by_id => (a.time, a.rank, a.id) < (b.time, b.rank, b.id)
   }
 }
 
@@ -279,7 +278,7 @@ fn admit_due<Play: Copy + Equal + Ranked, State>(
   }
 
   claim if (every place: Place {
-    (old in_force).play_at(place) is none or place.slot.time <= watermark
+    (old in_force).play_at(place) is none or place.time <= watermark
   }) {
     is_split_at(watermark, waiting, in_force)
   }
@@ -292,7 +291,7 @@ fn admit_due<Play: Copy + Equal + Ranked, State>(
   for at, event in waiting.take_due(watermark) {
     invariant every place: Place {
       in_force.play_at(place) is none
-        or place.slot.time <= watermark
+        or place.time <= watermark
         or (old in_force).play_at(place) is not none
     }
 

@@ -22,7 +22,7 @@ pub type TurnKeeper {
 
 // The place has its ID's turn.
 pub spec fn TurnKeeper.agrees_with(self, place: Place) -> Bool {
-  if @order is :by_id { place.slot.turn == 0 } else { @turns.get(place.id) == place.slot.turn }
+  if @order is :by_id { place.turn == 0 } else { @turns.get(place.id) == place.turn }
 }
 
 // R15: these are the turns after the feed has sent this change.

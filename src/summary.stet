@@ -126,7 +126,7 @@ fn changed_pages(book: Book) -> List<Page> {
   parallel.map(found.chunks(checks_per_page).list(), checks => {
     var page = ""
     for check in checks {
-      page.add("CHANGED {check.place.id} {check.place.slot.time} {check.team.letter} ")
+      page.add("CHANGED {check.place.id} {check.place.time} {check.team.letter} ")
       page.add("{check.left().join(",")} {check.came_on().join(",")}\n")
     }
 

@@ -26,12 +26,12 @@ pub type Timeline<Play: Ranked, State> {
 
   // `entries` and `slots` agree, so an ID has at most one event (R4), and it can always be found.
   claim every place: Place {
-    (@entries.value_of(place) is not none) == (@slots.get(place.id) == place.slot)
+    (@entries.value_of(place) is not none) == (@slots.get(place.id) == place.with_id(()))
   }
 
   // Each event is at its own place, so the entries are in game order.
   claim every place: Place {
-    if @entries.value_of(place) is some(entry) { place.slot.rank == entry.play.rank() }
+    if @entries.value_of(place) is some(entry) { place.rank == entry.play.rank() }
   }
 
   // No edit goes unnoted, and only `settle` gives an entry a state.
@@ -74,11 +74,11 @@ pub fn Timeline.put<Play: Equal, State>(edit self, take event: Event<Play>) {
 
   slot = event.slot()
   Event { id, play, .. } = take event
-  place = Place { slot, id }
+  place = slot.with_id(id)
   if @entries.get(place) is some(entry) and entry.play == play { return }
   _ = @remove(place.id)
   @unsettle(place)
-  @slots[place.id] = place.slot
+  @slots[place.id] = slot
   _ = @entries.put(place, Entry { play, state: none })
 }
 
@@ -92,7 +92,7 @@ pub fn Timeline.remove<Play: Equal, State>(edit self, id: Str) -> Bool {
   }
 
   slot = @slots.swap_remove(id) else return false
-  place = Place { slot, id }
+  place = slot.with_id(copy id)
   _ = @entries.remove(place)
   @unsettled.push(place)
   true
@@ -346,12 +346,12 @@ fn store<Play: Equal, State: Copy + Equal>(
 }
 
 // Returns 0 if there are no events.
-pub fn Timeline.last_time<Play, State>(self) -> GameTime { @entries.last()?.key.slot.time else 0 }
+pub fn Timeline.last_time<Play, State>(self) -> GameTime { @entries.last()?.key.time else 0 }
 
 pub spec fn Timeline.listed_events<Play, State>(self) -> [Event<Play>] {
   @entries.entries().map(entry => Event {
-    time: entry.key.slot.time,
-    turn: entry.key.slot.turn,
+    time: entry.key.time,
+    turn: entry.key.turn,
     id: entry.key.id,
     play: entry.value.play,
   })
@@ -370,8 +370,8 @@ pub fn Timeline.events<Play: Copy + Equal + Owned, State>(self) -> List<Event<Pl
       event.place() == all[i].key and event.play == all[i].value.play
     }
 
-    Slot { time, turn, .. } = entry.key.slot
-    events.push(Event { time, turn, id: entry.key.id, play: entry.value.play })
+    Place { time, turn, id, .. } = entry.key
+    events.push(Event { time, turn, id, play: entry.value.play })
   }
 
   events

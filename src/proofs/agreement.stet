@@ -62,7 +62,7 @@ proof fn row_is_true(book: Book, index: Int) {
   claim book.has_true_row(index)
 
   scores_are_true(book, index + 1)
-  lineups_at_are_true(book, book.shots.entries.entries()[index].key.slot.time)
+  lineups_at_are_true(book, book.shots.entries.entries()[index].key.time)
 }
 
 proof fn lineups_at_are_true(book: Book, time: GameTime) {
@@ -73,7 +73,7 @@ proof fn lineups_at_are_true(book: Book, time: GameTime) {
   count = sorted.count_below(book.moves.entries.entries(), start)
   timeline.keys_ascend(book.moves.entries)
   timeline.counts_below(book.moves.entries.entries(), start)
-  earlier_moves_come_first(book.moves.listed_events(), start.slot.time, count)
+  earlier_moves_come_first(book.moves.listed_events(), start.time, count)
   lineups_are_true(book, count, :home)
   lineups_are_true(book, count, :away)
 }

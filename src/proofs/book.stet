@@ -5,8 +5,8 @@ part of book
 spec fn notes_changes(starts: [Place], was: Moves, now: Moves) -> Bool {
   every place: Place {
     state_at(now, place) == state_at(was, place)
-      or place.slot.time == game.max_time
-      or starts.has(start_of(place.slot.time + 1))
+      or place.time == game.max_time
+      or starts.has(start_of(place.time + 1))
   }
 }
 
@@ -69,21 +69,20 @@ proof fn rows_are_right(
   prove index == 0 or is_right_row(was.settled, at - 1, old_moves, starters)
 
   // No lineups changed between the two, or a walk would have started here.
-  from = start_of(if index == 0 { 0 } else { all[index - 1].key.slot.time })
-  to = start_of(all[index].key.slot.time)
+  from = start_of(if index == 0 { 0 } else { all[index - 1].key.time })
+  to = start_of(all[index].key.time)
   timeline.keys_ascend(was.entries)
   prove every place: Place {
     if from <= place < to { state_at(moves, place) == state_at(old_moves, place) }
   } by {
-    timeline.counts_below(all, start_of(place.slot.time + 1))
+    timeline.counts_below(all, start_of(place.time + 1))
   }
 
   timeline.same_state_below(moves, old_moves, from, to)
   timeline.finds_last_below(moves, from)
   timeline.finds_last_below(old_moves, from)
-  prove lineups_at(from.slot.time, moves, starters)
-    == lineups_at(from.slot.time, old_moves, starters)
-  prove lineups_at(to.slot.time, moves, starters) == lineups_at(to.slot.time, old_moves, starters)
+  prove lineups_at(from.time, moves, starters) == lineups_at(from.time, old_moves, starters)
+  prove lineups_at(to.time, moves, starters) == lineups_at(to.time, old_moves, starters)
 }
 
 // `game` has the first shots and moves in game order, and the next of each comes later.
