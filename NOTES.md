@@ -1,7 +1,8 @@
 # Notes
 
 ## Rules that must always hold
-1. No event is lost while it waits for the clock, and none is shown before the clock reaches it (P1).
+1. No event is lost while it waits for the clock, and none is shown before the clock reaches it
+   (P1).
 2. If I keep each shot's last log line, I have the true game, and I'm never sent a revision that
    changes nothing (P4, R9).
 3. However I stop a run, short of killing it, I get one whole summary, and it tells the same game as

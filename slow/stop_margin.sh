@@ -21,9 +21,9 @@ time_exit() {
   grep -q stopped err || { echo "$book: the run wasn't stopped. $(cat err)" >&2; exit 1; }
 }
 
-# The book's events take their kinds in rotation from the first argument, and all their players are new
-# and have the longest names. After them, the sub feed is `silent`, or keeps `correcting` an early
-# away check, which can change every lineup and row. A third argument scatters their times.
+# The book's events take their kinds in rotation from the first argument, and all their players are
+# new and have the longest names. After them, the sub feed is `silent`, or keeps `correcting` an
+# early away check, which can change every lineup and row. A third argument scatters their times.
 write_game() {
   awk -v kinds="$1" -v then="$2" -v stride="${3:-1}" -v size=$((size - 2)) '
     function name(n) { return sprintf(" p%031d", n * 104729 % 1000003) }
@@ -67,7 +67,9 @@ expect_margins() {
   launcher=$2
   expect_margin check silent
   expect_margin 'check away_check' silent 7919
-  for kinds in check substitution refused shot 'check shot'; do expect_margin "$kinds" correcting; done
+  for kinds in check substitution refused shot 'check shot'; do
+    expect_margin "$kinds" correcting
+  done
 }
 
 expect_margins 100000 env
