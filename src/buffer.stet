@@ -86,6 +86,9 @@ pub fn Buffer.take_due<Play: Copy + Equal>(edit self, watermark: Watermark) -> L
   claim result == (old @events).filter(event => event.time <= watermark)
   claim @events == (old @events).filter(event => event.time > watermark)
 
+  // The events are in order, so a tick that releases none needn't look past the first.
+  if @events.first() is some(first) and not is_due(first.time, watermark) { return [] }
+
   (released, kept) = release(replace(edit @events, []), watermark)
   @events = kept
   for event in released { _ = @slots.swap_remove(event.id) }
